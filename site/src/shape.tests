@@ -1,0 +1,36 @@
+import ./cell { shifted }
+import ./toy { Toy, name_of }
+
+expect to_sketch(turned(from_sketch("#./#./##"))) == "###/#.."
+expect to_sketch(flipped(from_sketch("#./#./##"))) == ".#/.#/##"
+
+expect Shape([]) fails Flaw.too_small
+expect Shape(from_sketch("#") + from_sketch("#")) fails Flaw.too_small
+expect Shape(from_sketch("####/###")) fails Flaw.too_large
+expect Shape(from_sketch("######")) fails Flaw.too_large
+expect Shape(from_sketch("##./..#")) fails Flaw.in_pieces
+
+test "a shape has one name, however it's drawn" {
+  expect name_of(Shape(from_sketch("..../...#/.###"))) == "Boot"
+  expect name_of(Shape(from_sketch("###/###"))) == "Doodle"
+  expect Toy.all.all(toy => name_of(toy.shape()) == toy.label)
+}
+
+test "the toys have as many poses as there are fixed polyominoes (OEIS A001168)" {
+  shapes = Toy.all.map(toy => toy.shape())
+  counts = [2, 3, 4, 5].map(size => shapes.filter(it => it.size == size).sum(it => it.poses.size))
+  expect counts == [2, 6, 19, 63]
+}
+
+test "turning and flipping never lead out of a shape's poses" (toy: Toy) {
+  poses = toy.shape().poses
+  expect poses.has(from_sketch(toy.sketch))
+  expect poses.all(pose => poses.has(turned(pose)) and poses.has(flipped(pose)))
+}
+
+test "a lock accepts its own shape anywhere, and no other" (toy: Toy, x: i8, y: i8) {
+  for pose in toy.shape().poses {
+    tile = shifted(pose, Cell { y, x })
+    expect Toy.all.filter(lock => lock.shape().accepts(tile)) == [toy]
+  }
+}
