@@ -19,15 +19,30 @@ pub fn Cell.turned(self) -> Cell { Cell { y: @x, x: -@y } }
 pub fn Cell.flipped(self) -> Cell { Cell { y: @y, x: -@x } }
 
 // One of the eight ways to lay something flat on the grid.
-pub type Symmetry { is_flipped: Bool, quarter_turns: Int }
+pub type Symmetry { is_flipped: Bool, has_half_turn: Bool, has_quarter_turn: Bool }
 
-pub const symmetries: List<Symmetry> =
-  List.filled_by(8, i => Symmetry { is_flipped: i >= 4, quarter_turns: i % 4 })
+pub const symmetries: List<Symmetry> = List.filled_by(8, i => Symmetry {
+  is_flipped: i >= 4,
+  has_half_turn: i % 4 >= 2,
+  has_quarter_turn: i % 2 == 1,
+})
 
 pub fn Symmetry.apply(self, cells: [Cell]) -> List<Cell> {
-  var moved = cells.map(cell => if @is_flipped { cell.flipped() } else { cell })
-  for _ in 0..@quarter_turns { moved = moved.map(cell => cell.turned()) }
-  moved.sorted()
+  claim is_one_for_one(cells, result)
+
+  cells.map(cell => @move(cell)).sorted()
+}
+
+fn Symmetry.move(self, cell: Cell) -> Cell {
+  flipped = if @is_flipped { cell.flipped() } else { cell }
+  turned = if @has_quarter_turn { flipped.turned() } else { flipped }
+  if @has_half_turn { turned.turned().turned() } else { turned }
+}
+
+// No cell was lost, and no two were moved to the same place.
+pub spec fn is_one_for_one(before: [Cell], after: [Cell]) -> Bool {
+  after.size == before.size
+    and if before.all_distinct(cell => cell) { after.all_distinct(cell => cell) }
 }
 
 // The smallest rectangle that holds some cells.
@@ -48,6 +63,8 @@ pub fn shifted(cells: [Cell], step: Cell) -> List<Cell> { cells.map(cell => cell
 
 // The same cells in reading order, pushed into the top left corner.
 pub fn tidied(cells: [Cell]) -> List<Cell> {
+  claim is_one_for_one(cells, result)
+
   corner = bounds(cells).corner
   cells.map(cell => cell.minus(corner)).sorted()
 }

@@ -1,0 +1,81 @@
+// The two linked boards, and the rule that opens the chest.
+import ./cell { Cell, bounds, shifted }
+import ./shape { Shape, Tile }
+import ./tiling { Tiling, board_size }
+
+pub type Side = left | right
+
+pub table Side.other(self) -> Side {
+  :left  => :right
+  :right => :left
+}
+
+pub data Pair { left: Shape, right: Shape }
+
+pub fn Pair.on(self, side: Side) -> read Shape {
+  if side == :left { @left } else { @right }
+}
+
+pub data Boards { left: Tiling, right: Tiling }
+
+// Tiles that nothing has checked yet, such as a search's guess.
+pub data Layout { left: List<Tile> = [], right: List<Tile> = [] }
+
+// Leaves out any tile that doesn't fit.
+pub fn Boards.new(pair: Pair, layout: Layout = Layout {}) -> Boards {
+  claim result.pair() == pair
+
+  Boards {
+    left: Tiling(pair.left, tiles: layout.left),
+    right: Tiling(pair.right, tiles: layout.right),
+  }
+}
+
+pub fn Boards.on(self, side: Side) -> edit Tiling {
+  if side == :left { @left } else { @right }
+}
+
+pub fn Boards.pair(self) -> Pair { Pair { left: @left.shape, right: @right.shape } }
+
+pub fn Boards.layout(self) -> Layout { Layout { left: @left.tiles, right: @right.tiles } }
+
+pub fn Boards.tile_count(self) -> Int { @left.tiles.size + @right.tiles.size }
+
+// The cells that the other board covers and this one doesn't. They glow on both.
+pub fn Boards.missing(self, side: Side) -> List<Cell> {
+  claim every cell: Cell {
+    result.has(cell) == (has_tile_on(@on(side.other()), cell) and not has_tile_on(@on(side), cell))
+  }
+
+  @on(side.other()).covered.filter(cell => not @on(side).covers(cell))
+}
+
+// The chest is open just while this is true.
+pub fn Boards.is_match(self) -> Bool {
+  spec is_same = every cell: Cell { has_tile_on(@left, cell) == has_tile_on(@right, cell) }
+  claim result == (is_same and any cell: Cell { has_tile_on(@left, cell) })
+
+  not @left.covered.is_empty() and @missing(:left).is_empty() and @missing(:right).is_empty()
+}
+
+// The number of squares in a match.
+pub fn Boards.area(self) -> Int { @left.covered.size }
+
+spec fn has_tile_on(tiling: Tiling, cell: Cell) -> Bool {
+  any tile in tiling.tiles { tile.has(cell) }
+}
+
+pub fn Layout.on(self, side: Side) -> edit List<Tile> {
+  if side == :left { @left } else { @right }
+}
+
+pub fn Layout.map(self, change: fn(Tile) -> Tile) -> Layout {
+  Layout { left: @left.map(change), right: @right.map(change) }
+}
+
+// Slides all the tiles together to the middle of the boards.
+pub fn Layout.centered(self) -> Layout {
+  box = bounds(@left.flatten() + @right.flatten())
+  corner = Cell { y: (board_size - box.height) / 2, x: (board_size - box.width) / 2 }
+  @map(tile => shifted(tile, corner.minus(box.corner)))
+}

@@ -1,0 +1,24 @@
+// Helpers that let a test draw its tiles.
+import ./boards { Boards, Layout, Pair }
+import ./cell { Cell }
+import ./shape { Tile }
+import ./toy { Toy }
+
+// Reads a picture such as "aab/.cb", in which a slash ends a row and each letter is one tile.
+pub fn tiles_of(picture: Str) -> List<Tile> {
+  var tiles = Map<u8, Tile>()
+  for y, row in picture.split('/').list() {
+    for x in 0..row.size {
+      if row[x] != '.' { tiles.get_or_insert(row[x], []).push(Cell { y, x }) }
+    }
+  }
+
+  tiles.values()
+}
+
+pub fn pair_of(left: Toy, right: Toy) -> Pair { Pair { left: left.shape(), right: right.shape() } }
+
+// The left lock takes sticks, and the right one corners.
+pub fn sticks_and_corners(left: Str, right: Str) -> Boards {
+  Boards(pair_of(:stick, :corner), layout: Layout { left: tiles_of(left), right: tiles_of(right) })
+}

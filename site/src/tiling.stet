@@ -1,0 +1,65 @@
+// One board, and the tiles that lie on it.
+import ./cell { Cell }
+import ./shape { Shape, Tile, is_copy }
+
+pub const board_size = 10
+
+pub fn is_on_board(cell: Cell) -> Bool { 0 <= cell.x < board_size and 0 <= cell.y < board_size }
+
+pub type Tiling {
+  pub readonly shape: Shape,
+  pub readonly tiles: List<Tile>,
+  pub readonly covered: List<Cell>,
+}
+  // Each tile is a copy of the lock's shape, and lies on the board.
+  claim every tile in @tiles { is_copy(@shape, tile) }
+  claim every cell in @covered { is_on_board(cell) }
+  // No two tiles overlap.
+  claim every i in 0..@tiles.size {
+    every j in 0..i {
+      every cell in @tiles[i] { not @tiles[j].has(cell) }
+    }
+  }
+  // The covered cells are just the tiles' cells, once each.
+  claim every tile in @tiles {
+    every cell in tile { @covered.has(cell) }
+  }
+  claim every cell in @covered {
+    any tile in @tiles { tile.has(cell) }
+  }
+  claim @covered.all_distinct(cell => cell)
+  claim @covered.size == @tiles.size * @shape.size
+
+// Lays the tiles in order, and leaves out any that don't fit.
+pub fn Tiling.new(shape: Shape, tiles: [Tile] = []) -> Tiling {
+  claim result.shape == shape
+  claim every tile in result.tiles { tiles.has(tile) }
+
+  var tiling = Tiling { shape, tiles: [], covered: [] }
+  for tile in tiles { tiling.place(tile) }
+  tiling
+}
+
+pub fn Tiling.covers(self, cell: Cell) -> Bool { @covered.has(cell) }
+
+pub fn Tiling.tile_at(self, cell: Cell) -> Tile? { @tiles.first_where(tile => tile.has(cell)) }
+
+pub fn Tiling.fits(self, tile: [Cell]) -> Bool {
+  tile.all(cell => is_on_board(cell) and not @covers(cell)) and @shape.accepts(tile)
+}
+
+pub fn Tiling.place(edit self, tile: Tile) -> ignorable Bool {
+  spec has_room = every cell in tile { is_on_board(cell) and not (old @covered).has(cell) }
+  claim result == (has_room and is_copy(@shape, tile))
+  claim @tiles == if result { old @tiles + [tile] } else { old @tiles }
+  claim @shape == old @shape
+
+  if not @fits(tile) { return false }
+  @tiles.push(tile)
+  @covered.extend(tile)
+  true
+}
+
+pub fn Tiling.remove(edit self, tile: Tile) {
+  self = Tiling(@shape, tiles: @tiles.filter(other => other != tile))
+}
