@@ -79,3 +79,8 @@ pub fn Layout.centered(self) -> Layout {
   corner = Cell { y: (board_size - box.height) / 2, x: (board_size - box.width) / 2 }
   @map(tile => shifted(tile, corner.minus(box.corner)))
 }
+
+pub fn Layout.with_first(take self, side: Side, tile: Tile) -> Layout {
+  @on(side).insert(0, tile)
+  self
+}

@@ -1,0 +1,57 @@
+// A pair of shapes that the page may offer, along with the match that it found for them.
+import ./boards { Boards, Layout, Pair }
+import ./search { Outcome, Search }
+
+// The page looks for nothing larger than this.
+pub const max_area = 60
+
+// Work is counted in steps and not in seconds, so a friend's device finds the same match.
+const full_steps = 40_000
+const narrow_steps = 100_000
+const narrow_steps_per_try = 20_000
+
+pub type Offer { pub readonly best: Boards, pub readonly is_proven_smallest: Bool }
+
+// Tries each area in turn, from the smallest. Once one can't be ruled out, it only makes narrow
+// searches, and what it finds is merely the best known.
+pub fn find_offer(pair: Pair) -> Offer? {
+  var steps = full_steps
+  for area in 1..=max_area {
+    if not is_whole_tiles(pair, area) { continue }
+    match Search { pair, max_area: area }.run(edit steps) {
+      :impossible => {}
+      :found(layout) => return checked(pair, layout, area)
+      :unsure => return checked(pair, try narrow_search(pair, area), area)
+    }
+  }
+
+  none
+}
+
+fn is_whole_tiles(pair: Pair, area: Int) -> Bool {
+  area % pair.left.size == 0 and area % pair.right.size == 0
+}
+
+// The search isn't trusted to lay tiles properly, so its layout has to pass the player's rules.
+fn checked(pair: Pair, layout: Layout, least_area: Int) -> Offer? {
+  best = Boards(pair, layout: layout.centered())
+  if not best.is_match() { return none }
+  Offer { best, is_proven_smallest: best.area() <= least_area }
+}
+
+fn narrow_search(pair: Pair, least_area: Int) -> Layout? {
+  tile_size = max(pair.left.size, pair.right.size)
+  var used = 0
+  for area in least_area..=max_area {
+    if not is_whole_tiles(pair, area) { continue }
+    for max_gaps in tile_size..=tile_size + 3 {
+      var steps = narrow_steps_per_try
+      search = Search { pair, max_area: area, max_gaps }
+      if search.run(edit steps) is :found(layout) { return layout }
+      used += narrow_steps_per_try - steps
+      if used >= narrow_steps { return none }
+    }
+  }
+
+  none
+}

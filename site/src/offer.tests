@@ -1,0 +1,64 @@
+import ./cell { Cell, shifted, tidied }
+import ./pictures { pair_of }
+import ./shape { Shape }
+import ./toy { Toy }
+
+fn verdict(left: Toy, right: Toy) -> (Int, Bool)? {
+  offer = try find_offer(pair_of(left, right))
+  (offer.best.area(), offer.is_proven_smallest)
+}
+
+expect verdict(:stick, :corner) == (6, true)
+expect verdict(:hammer, :star) == (20, true)
+expect verdict(:stick, :stairs) == (30, true)
+
+test "shapes with no common outline aren't offered" {
+  expect verdict(:block, :star) is none
+  expect verdict(:cup, :star) is none
+}
+
+test "a match is only the best known if a smaller area wasn't ruled out" {
+  set_time_limit(2m)
+  expect verdict(:tee, :snake) == (40, false)
+}
+
+// The model works the other way round from the search. It lists every outline, and then tries to
+// cut each one into tiles.
+fn outlines_up_to(area: Int) -> List<List<Cell>> {
+  var outlines = Set<List<Cell>>(), next = 0
+  outlines.add([Cell { y: 0, x: 0 }])
+  while outlines.key_at(next).size < area {
+    outline = copy outlines.key_at(next)
+    next += 1
+    for (y, x) in [(0, 1), (1, 0), (0, -1), (-1, 0)] {
+      for cell in shifted(outline, Cell { y, x }) {
+        if not outline.has(cell) { outlines.add(tidied(outline + [cell])) }
+      }
+    }
+  }
+
+  outlines.into_list()
+}
+
+fn can_cut(outline: [Cell], shape: Shape) -> Bool {
+  first = outline.first() else return true
+  shape.poses.any(pose => {
+    tile = shifted(pose, first.minus(pose[0]))
+    tile.all(cell => outline.has(cell)) and can_cut(outline.filter(it => not tile.has(it)), shape)
+  })
+}
+
+test "up to eight squares, the search agrees with trying every outline" {
+  set_time_limit(2m)
+  outlines = outlines_up_to(8)
+  toys = Toy.all.filter(toy => toy.shape().size <= 4)
+  for left in toys {
+    for right in toys {
+      pair = pair_of(left, right)
+      (area, is_proven) = verdict(left, right) else panic("all of these have matches")
+      smallest = outlines.first_where(it => can_cut(it, pair.left) and can_cut(it, pair.right))
+      expect is_proven
+      expect if smallest is some(outline) { area == outline.size } else { area > 8 }
+    }
+  }
+}
