@@ -54,12 +54,34 @@ pub fn Boards.missing(self, side: Side) -> List<Cell> {
 pub fn Boards.is_match(self) -> Bool {
   spec is_same = every cell: Cell { has_tile_on(@left, cell) == has_tile_on(@right, cell) }
   claim result == (is_same and any cell: Cell { has_tile_on(@left, cell) })
+  claim result == @has_one_outline()
 
   not @left.covered.is_empty() and @missing(:left).is_empty() and @missing(:right).is_empty()
 }
 
 // The number of squares in a match.
 pub fn Boards.area(self) -> Int { @left.covered.size }
+
+pub spec fn Boards.has_one_outline(self) -> Bool {
+  @left.covered.size > 0
+    and every cell: Cell { @left.covered.has(cell) == @right.covered.has(cell) }
+}
+
+// Whether every match that a player could make with these shapes has at least this area.
+pub spec fn Pair.needs_at_least(self, area: Int) -> Bool {
+  every boards: Boards {
+    if boards.has_one_outline() and boards.pair() == self { boards.area() >= area }
+  }
+}
+
+pub proof fn match_is_whole_tiles(boards: Boards) {
+  require boards.has_one_outline()
+  claim boards.area() % boards.left.shape.size == 0
+  claim boards.area() % boards.right.shape.size == 0
+
+  pigeonhole(boards.left.covered, cell => cell, boards.right.covered)
+  pigeonhole(boards.right.covered, cell => cell, boards.left.covered)
+}
 
 spec fn has_tile_on(tiling: Tiling, cell: Cell) -> Bool {
   any tile in tiling.tiles { tile.has(cell) }

@@ -1,5 +1,5 @@
 // A pair of shapes that the page may offer, along with the match that it found for them.
-import ./boards { Boards, Layout, Pair }
+import ./boards { Boards, Layout, Pair, match_is_whole_tiles }
 import ./search { Outcome, Search }
 
 // The page looks for nothing larger than this.
@@ -11,12 +11,18 @@ const narrow_steps = 100_000
 const narrow_steps_per_try = 20_000
 
 pub type Offer { pub readonly best: Boards, pub readonly is_proven_smallest: Bool }
+  claim @best.has_one_outline()
+  claim if @is_proven_smallest { @best.pair().needs_at_least(@best.area()) }
 
 // Tries each area in turn, from the smallest. Once one can't be ruled out, it only makes narrow
 // searches, and what it finds is merely the best known.
 pub fn find_offer(pair: Pair) -> Offer? {
+  claim if result is some(offer) { offer.best.pair() == pair }
+
   var steps = full_steps
   for area in 1..=max_area {
+    invariant pair.needs_at_least(area)
+
     if not is_whole_tiles(pair, area) { continue }
     match Search { pair, max_area: area }.run(edit steps) {
       :impossible => {}
@@ -29,11 +35,19 @@ pub fn find_offer(pair: Pair) -> Offer? {
 }
 
 fn is_whole_tiles(pair: Pair, area: Int) -> Bool {
+  claim every boards: Boards {
+    if boards.has_one_outline() and boards.pair() == pair and boards.area() == area { result }
+  } by {
+    match_is_whole_tiles(boards)
+  }
+
   area % pair.left.size == 0 and area % pair.right.size == 0
 }
 
 // The search isn't trusted to lay tiles properly, so its layout has to pass the player's rules.
 fn checked(pair: Pair, layout: Layout, least_area: Int) -> Offer? {
+  proved require pair.needs_at_least(least_area)
+
   best = Boards(pair, layout: layout.centered())
   if not best.is_match() { return none }
   Offer { best, is_proven_smallest: best.area() <= least_area }
