@@ -6,7 +6,8 @@ import ./search { Outcome, Search }
 pub const max_area = 60
 
 // Work is counted in steps and not in seconds, so a friend's device finds the same match.
-const full_steps = 40_000
+const quick_steps = 12_000
+const patient_steps = 400_000
 const narrow_steps = 100_000
 const narrow_steps_per_try = 20_000
 
@@ -16,7 +17,7 @@ pub type Offer { pub readonly best: Boards, pub readonly is_proven_smallest: Boo
 
 // Tries each area in turn, from the smallest. Once one can't be ruled out, it only makes narrow
 // searches, and what it finds is merely the best known.
-pub fn find_offer(pair: Pair) -> Offer? {
+pub fn find_offer(pair: Pair, full_steps: Int = quick_steps) -> Offer? {
   claim if result is some(offer) { offer.best.pair() == pair }
 
   var steps = full_steps
@@ -32,6 +33,14 @@ pub fn find_offer(pair: Pair) -> Offer? {
   }
 
   none
+}
+
+// Searches for much longer, which may find a smaller match or prove this one the smallest.
+pub fn Offer.improved(self) -> Offer {
+  claim result.best.pair() == @best.pair() and result.best.area() <= @best.area()
+
+  again = find_offer(@best.pair(), full_steps: patient_steps) else return self
+  if again.best.area() <= @best.area() { again } else { self }
 }
 
 fn is_whole_tiles(pair: Pair, area: Int) -> Bool {

@@ -22,6 +22,13 @@ test "a match is only the best known if a smaller area wasn't ruled out" {
   expect verdict(:tee, :snake) == (40, false)
 }
 
+test "a longer search can prove what a quick one couldn't" {
+  offer = find_offer(pair_of(:bracket, :stairs)) else panic("they have a match")
+  expect offer.best.area() == 30 and not offer.is_proven_smallest
+  improved = offer.improved()
+  expect improved.best.area() == 30 and improved.is_proven_smallest
+}
+
 // The model works the other way round from the search. It lists every outline, and then tries to
 // cut each one into tiles.
 fn outlines_up_to(area: Int) -> List<List<Cell>> {
