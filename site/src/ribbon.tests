@@ -1,0 +1,21 @@
+import ./offer { find_offer }
+import ./pictures { pair_of, sticks_and_corners }
+
+// Repeats the smallest match of sticks and corners, which has six squares.
+fn ribbon_for_copies(count: Int) -> Ribbon? {
+  offer = try find_offer(pair_of(:stick, :corner))
+  left = ["aaa/bbb", "ccc/ddd", "eee/fff"].first_items(count).join("/")
+  right = ["aab/abb", "ccd/cdd", "eef/eff"].first_items(count).join("/")
+  ribbon_for(sticks_and_corners(left, right), offer)
+}
+
+expect ribbon_for_copies(0) is none
+expect ribbon_for_copies(1) == :gold
+expect ribbon_for_copies(2) == :silver
+expect ribbon_for_copies(3) == :bronze
+
+// No offer is known to be beatable, so this borrows one of 12 squares from another pair.
+test "a match that's smaller than the page's earns the rainbow" {
+  offer = find_offer(pair_of(:stick, :rod)) else panic("they have a match")
+  expect ribbon_for(sticks_and_corners("aaa/bbb", "aab/abb"), offer) == :rainbow
+}
