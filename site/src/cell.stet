@@ -6,6 +6,8 @@ pub data Cell { y: Int, x: Int }
 Cell is Ordered
 Cell is Json
 
+pub const origin = Cell { y: 0, x: 0 }
+
 pub fn Cell.plus(self, step: Cell) -> Cell { Cell { y: @y + step.y, x: @x + step.x } }
 
 pub fn Cell.minus(self, other: Cell) -> Cell { Cell { y: @y - other.y, x: @x - other.x } }

@@ -3,13 +3,11 @@
 // A draft lies on a grid with no edges, and its first cell in reading order is the origin. Any
 // match can be slid to lie like that, so the search only has to try one place.
 import ./boards { Boards, Side }
-import ./cell { Cell }
+import ./cell { Cell, origin }
 import ./shape { Shape, Tile, is_copy, is_shift }
 import ./tiling { Tiling }
 
 part lemmas/draft
-
-const origin = Cell { y: 0, x: 0 }
 
 // The outline has each cell that either side covers.
 pub type Draft { left: List<Cell>, right: List<Cell>, pub readonly outline: List<Cell> }

@@ -70,7 +70,3 @@ fn is_slid_from(pose: [Cell], tile: [Cell]) -> Bool {
 
   true
 }
-
-pub fn turned(pose: [Cell]) -> Pose { tidied(pose.map(cell => cell.turned())) }
-
-pub fn flipped(pose: [Cell]) -> Pose { tidied(pose.map(cell => cell.flipped())) }

@@ -1,6 +1,10 @@
 import ./cell { shifted }
 import ./toy { Toy, name_of }
 
+fn turned(pose: [Cell]) -> Pose { tidied(pose.map(cell => cell.turned())) }
+
+fn flipped(pose: [Cell]) -> Pose { tidied(pose.map(cell => cell.flipped())) }
+
 expect to_sketch(turned(from_sketch("#./#./##"))) == "###/#.."
 expect to_sketch(flipped(from_sketch("#./#./##"))) == ".#/.#/##"
 
