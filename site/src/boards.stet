@@ -3,7 +3,10 @@ import ./cell { Cell, bounds, shifted }
 import ./shape { Shape, Tile }
 import ./tiling { Tiling, board_size }
 
-pub type Side = left | right
+pub table Side | label: Str {
+  left         | "Left"
+  right        | "Right"
+}
 
 pub table Side.other(self) -> Side {
   :left  => :right

@@ -1,0 +1,24 @@
+.lock { display: grid; gap: 18px; align-content: start; }
+
+.frame {
+  padding: 10px;
+  border-radius: 20px;
+  background: var(--tile);
+  box-shadow: 0 6px 0 var(--tile-dark), 0 18px 30px -10px #2b163666;
+}
+
+.tray { display: flex; align-items: center; gap: 8px; }
+.hand { flex: none; width: 76px; padding: 5px; border-radius: 14px; background: var(--felt); }
+hgroup { flex: 1; margin: 0 0 0 4px; }
+h2 { margin: 0; font-size: 1.25rem; }
+.tally { margin: 0; }
+
+@media (max-width: 640px) {
+  .lock { grid-template-columns: 1fr 68px; gap: 8px; align-items: center; }
+  .frame { padding: 5px; border-radius: 15px; }
+  .tray { flex-direction: column; align-items: stretch; text-align: center; }
+  .tray button { flex-direction: column; gap: 2px; height: auto; padding: 7px 0; }
+  .hand { width: auto; }
+  hgroup { margin: 0; }
+  h2 { font-size: 0.95rem; }
+}
