@@ -16,10 +16,18 @@
 }
 
 body {
+  min-height: 100dvh;
   background:
     radial-gradient(var(--wall-dot) 3px, transparent 4px) 0 0 / 44px 44px,
     radial-gradient(var(--wall-dot) 3px, transparent 4px) 22px 22px / 44px 44px,
     var(--wall);
+}
+
+button:not(.primary, .plain, .link, .ghost), .button:not(.primary) {
+  background: var(--panel);
+  box-shadow: inset 0 0 0 2px var(--panel-edge);
+
+  &:hover:not(:disabled) { background: var(--wall-dot); }
 }
 
 h1, h2, h3 { font-weight: 700; }

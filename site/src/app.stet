@@ -1,16 +1,20 @@
-import ./boards { Boards, Pair }
-import ./game { Game }
-import ./lock_view { Lock }
+import ./boards { Pair }
+import ./letter { Letter }
+import ./offer { find_offer }
+import ./play_view { Play }
 import ./toy { Toy }
 
-var game = Game(Boards(Pair { left: Toy.stick.shape(), right: Toy.corner.shape() }))
+live offer = find_offer(Pair { left: Toy.stick.shape(), right: Toy.corner.shape() })
 
 view Page() {
-  <main class="flow">
-    <h1>"One Shape, Two Locks"</h1>
-    <div class="columns">
-      <Lock game={edit @game} side={:left}/>
-      <Lock game={edit @game} side={:right}/>
-    </div>
-  </main>
+  <div class="page">
+    <header>
+      <h1>
+        <span class="side-left">"One Shape,"</span> " " <span class="side-right">"Two Locks"</span>
+      </h1>
+    </header>
+    if @offer is some(offer) {
+      <Play offer={offer} letter={Letter { from: "Pip", message: "You got in!" }}/>
+    }
+  </div>
 }

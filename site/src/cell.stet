@@ -50,8 +50,10 @@ pub spec fn is_one_for_one(before: [Cell], after: [Cell]) -> Bool {
 // The smallest rectangle that holds some cells.
 pub data Bounds { corner: Cell, width: Int, height: Int }
 
+pub fn Bounds.span(self) -> Int { max(@width, @height) }
+
 pub fn bounds(cells: [Cell]) -> Bounds {
-  first = cells.first() else return Bounds { corner: Cell { y: 0, x: 0 }, width: 0, height: 0 }
+  first = cells.first() else return Bounds { corner: origin, width: 0, height: 0 }
   var low = first, high = first
   for cell in cells {
     low = Cell { y: min(low.y, cell.y), x: min(low.x, cell.x) }

@@ -35,3 +35,22 @@ pub fn drawn(tab: BrowserTab, selector: Str) -> List<Cell> {
   expect cells.size == tab.count(css(selector))
   cells
 }
+
+pub fn status_of(tab: BrowserTab) -> Text { tab.texts(css(".bar [role=status]")).join("") }
+
+// The drawing and the letter have to agree.
+pub fn is_chest_open(tab: BrowserTab) -> Bool {
+  expect tab.count(css(".chest.open")) == tab.count(css(".letter"))
+  tab.count(css(".letter")) == 1
+}
+
+// Covers six squares with sticks and with corners, from the cursor's row down. It leaves the
+// cursor two rows lower, and the tiles in hand as they were.
+pub fn open_first_chest(tab: BrowserTab) {
+  keys(tab, :left, "enter down enter")
+  for presses in ["up left enter", "down right right enter left down"] {
+    keys(tab, :right, presses)
+    tab.click("Turn the right tile")
+    tab.click("Turn the right tile")
+  }
+}

@@ -56,5 +56,5 @@ fn Search.finish(self, draft: Draft, edit steps: Int) -> Outcome {
 
 fn fits_the_board(draft: Draft) -> Bool {
   box = bounds(draft.outline)
-  max(box.width, box.height) <= board_size
+  box.span() <= board_size
 }

@@ -24,7 +24,7 @@ pub fn Shape.new(cells: [Cell]) -> Shape {
   squares = Set.of(cells).into_list()
   box = bounds(squares)
   if squares.size < min_squares { fail Flaw.too_small }
-  if squares.size > max_squares or max(box.width, box.height) > max_span { fail Flaw.too_large }
+  if squares.size > max_squares or box.span() > max_span { fail Flaw.too_large }
   if not are_joined(squares) { fail Flaw.in_pieces }
 
   poses = symmetries.map(symmetry => tidied(symmetry.apply(squares)))

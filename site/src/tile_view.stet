@@ -1,6 +1,5 @@
 import ./cell { Cell, bounds }
 import ./paths { body_path, unit }
-import ./shape { max_span }
 
 // A toy brick, with a stud for each square. It takes its colors from the side that it's drawn in.
 pub view Brick(tile: [Cell]) {
@@ -13,9 +12,10 @@ pub view Brick(tile: [Cell]) {
   }
 }
 
-// A picture of one tile, in the middle of a square that's `span` cells wide.
-pub view TileIcon(tile: [Cell], span: Int = max_span) {
+// A picture of one tile, in the middle of a square.
+pub view TileIcon(tile: [Cell]) {
   box = bounds(tile)
+  span = max(3, box.span())
   left = box.corner.x * unit - (span - box.width) * unit / 2
   top = box.corner.y * unit - (span - box.height) * unit / 2
 

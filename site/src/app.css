@@ -1,0 +1,17 @@
+.page {
+  display: grid;
+  grid-template-columns: 100%;
+  gap: 14px;
+  max-width: 1560px;
+  margin: auto;
+  padding: 12px 28px;
+}
+
+header { display: flex; flex-wrap: wrap; align-items: center; gap: 8px; }
+h1 { flex: 1; margin: 0; font-size: 1.9rem; white-space: nowrap; }
+h1 span { color: light-dark(var(--tile-dark), var(--tile-light)); }
+
+@media (max-width: 640px) {
+  .page { gap: 8px; padding: 10px; }
+  h1 { font-size: 1.2rem; }
+}

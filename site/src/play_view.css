@@ -1,0 +1,81 @@
+.play {
+  /* A board is as large as it can be with the whole game still in the window. */
+  --board: minmax(0, max(340px, 100dvh - 350px));
+  display: grid;
+  grid-template:
+    "left stage right" auto
+    "left prize right" 1fr
+    "bar bar bar" auto / var(--board) 290px var(--board);
+  gap: 12px 28px;
+  justify-content: center;
+}
+
+.left { grid-area: left; }
+.right { grid-area: right; }
+.prize { grid-area: prize; }
+
+/* The stage's height is fixed, so that the boards stay put when the chest opens or shuts. */
+.stage { grid-area: stage; display: grid; grid-template: 184px auto / 100%; justify-items: center; }
+.stage > :global(svg) { max-width: 250px; }
+
+.tag { align-self: end; text-align: center; overflow-wrap: anywhere; }
+.tag h2 { margin: 0 0 8px; font-size: 1.3rem; line-height: 1.2; text-wrap: balance; }
+.tag p { margin: 0; color: var(--muted-foreground); }
+.tag b { color: var(--foreground); }
+
+.letter {
+  align-self: end;
+  z-index: 1;
+  width: 100%;
+  max-height: 100%;
+  margin: 0;
+  padding: 12px 16px;
+  overflow: auto;
+  border: 6px solid;
+  border-image: repeating-linear-gradient(
+    -45deg, #f4694f 0 10px, #fffdf6 0 16px, #22b2c2 0 26px, #fffdf6 0 32px
+  ) 6;
+  background: #fffdf6;
+  color: #3b2a52;
+  font: italic 1rem/1.3 Georgia, "Liberation Serif", serif;
+  overflow-wrap: anywhere;
+  rotate: -2deg;
+  box-shadow: 0 8px 20px -6px #2b163666;
+  animation: rise 600ms 550ms backwards ease-out;
+}
+
+.letter p { margin: 0; white-space: pre-line; }
+.letter footer { margin-top: 4px; text-align: right; font-weight: 700; }
+
+.bar {
+  grid-area: bar;
+  display: flex;
+  align-items: center;
+  gap: 6px 16px;
+  padding: 8px 8px 8px 18px;
+  border: 2px solid var(--panel-edge);
+  border-radius: 18px;
+  background: var(--panel);
+}
+
+.bar p { flex: 1; margin: 0; font-weight: 600; }
+.tools { display: flex; gap: 6px; }
+
+@keyframes rise { from { translate: 0 150px; scale: 0.2; opacity: 0; } }
+
+@media (max-width: 1060px) {
+  .play { grid-template: "stage stage" "left right" "bar bar" "prize prize" / 1fr 1fr; gap: 16px; }
+  .stage { grid-template: 150px / 190px minmax(0, 400px); gap: 16px; justify-content: center; }
+  .stage > :global(svg) { order: -1; align-self: center; }
+  .tag, .letter { align-self: center; text-align: left; }
+  .bar { position: sticky; bottom: 6px; z-index: 2; }
+}
+
+@media (max-width: 640px) {
+  .play { grid-template: "stage" "left" "right" "bar" "prize" / 100%; }
+  .stage { grid-template-columns: 124px minmax(0, 1fr); gap: 12px; }
+  .tag, .letter { font-size: 0.875rem; line-height: 1.3; }
+  .tag h2 { margin-bottom: 4px; font-size: 1.05rem; }
+  .bar { flex-direction: column; padding: 6px; font-size: 0.8rem; text-align: center; }
+  .tools button { gap: 4px; padding-inline: 8px; font-size: 0.85rem; }
+}

@@ -1,0 +1,55 @@
+// The screen where a chest is opened.
+import icons { Icon }
+import ./boards { Boards }
+import ./chest_view { ChestDrawing }
+import ./game { Game }
+import ./letter { Letter }
+import ./lock_view { Lock }
+import ./offer { Offer }
+import ./wording { status }
+
+pub view Play(offer: Offer, letter: Letter) {
+  var game = Game(Boards(offer.best.pair()))
+
+  <main class="play">
+    <Stage game={@game} letter={letter}/>
+    <div class="left"><Lock game={edit @game} side={:left}/></div>
+    <div class="right"><Lock game={edit @game} side={:right}/></div>
+    <div class="bar">
+      <p role="status">{status(@game)}</p>
+      <div class="tools">
+        <button disabled={not @game.can_undo()} on.click={@game.undo()}>
+          <Icon name={icons.undo_2}/>"Undo"
+        </button>
+        <button disabled={not @game.can_redo()} on.click={@game.redo()}>
+          <Icon name={icons.redo_2}/>"Redo"
+        </button>
+        <button disabled={@game.boards.tile_count() == 0} on.click={@game.clear()}>
+          <Icon name={icons.eraser}/>"Clear"
+        </button>
+      </div>
+    </div>
+  </main>
+}
+
+// The message is only in the page while the chest is open.
+view Stage(game: Game, letter: Letter) {
+  <section class="stage" id="stage" aria-label="The toy chest">
+    if game.is_open() {
+      <blockquote class="letter" tabindex="0">
+        <p>{letter.message}</p>
+        <footer>"from {letter.sender()}"</footer>
+      </blockquote>
+    } else {
+      <div class="tag">
+        <h2>"A message from {letter.sender()} is locked inside"</h2>
+        <p>
+          "Each lock takes only its own tile. Cover "
+          <b>"exactly the same squares"</b>
+          " on both boards, in any outline you like."
+        </p>
+      </div>
+    }
+    <ChestDrawing pair={game.boards.pair()} is_open={game.is_open()}/>
+  </section>
+}
