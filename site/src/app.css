@@ -11,6 +11,9 @@ header { display: flex; flex-wrap: wrap; align-items: center; gap: 8px; }
 h1 { flex: 1; margin: 0; font-size: 1.9rem; white-space: nowrap; }
 h1 span { color: light-dark(var(--tile-dark), var(--tile-light)); }
 
+.notice { max-width: 30rem; margin: 18vh auto; text-align: center; }
+.notice h2 { margin-bottom: 8px; font-size: 1.5rem; }
+
 @media (max-width: 640px) {
   .page { gap: 8px; padding: 10px; }
   h1 { font-size: 1.2rem; }

@@ -1,10 +1,14 @@
-import ./boards { Pair }
-import ./letter { Letter }
-import ./offer { find_offer }
+import router
+import site
+import ./chest { Chest }
+import ./locksmith
 import ./play_view { Play }
-import ./toy { Toy }
+import ./route { route_for }
+import ./shelf_view { Shelf }
 
-live offer = find_offer(Pair { left: Toy.stick.shape(), right: Toy.corner.shape() })
+const config = site.Config { base: "./" }
+
+live route = route_for(router.fragment())
 
 view Page() {
   <div class="page">
@@ -13,8 +17,34 @@ view Page() {
         <span class="side-left">"One Shape,"</span> " " <span class="side-right">"Two Locks"</span>
       </h1>
     </header>
-    if @offer is some(offer) {
-      <Play offer={offer} letter={Letter { from: "Pip", message: "You got in!" }}/>
+    <Shelf route={@route}/>
+    match @route {
+      :play(chest) => <Examined key={chest.id} chest={chest}/>
+      :unknown => <Notice title="There's no chest at this link">
+        "Part of it may have been cut off. Ask your friend to send it again, or try a chest from the shelf."
+      </Notice>
     }
   </div>
+}
+
+// Wherever a chest came from, it can't be played until this page has found a match for it.
+view Examined(chest: Chest) {
+  task examine { await locksmith.examine(chest.pair) }
+
+  match locksmith.finding(chest.pair) {
+    :found(offer) => <Play chest={chest} offer={offer}/>
+    :pending => <Notice title="Trying the locks…">
+      "The page is making sure that this chest can be opened."
+    </Notice>
+    :nothing => <Notice title="These locks are jammed">
+      "The page found no outline that both of their tiles can fill, so it won't ask you to."
+    </Notice>
+  }
+}
+
+view Notice(title: Str, children: view()) {
+  <main class="notice">
+    <h2>{title}</h2>
+    <p>children()</p>
+  </main>
 }

@@ -1,11 +1,11 @@
-import test_tabs { css, open_tab }
+import test_tabs { css }
 import ./cell { from_sketch, to_sketch }
-import ./playing { click_cell, drawn, keys, point }
+import ./playing { click_cell, drawn, keys, open_page, point }
 
 with test_tabs
 
 test "squares that only one side covers glow on both boards" {
-  tab = open_tab("/")
+  tab = open_page("/")
   click_cell(tab, :left, 2, 0)
   click_cell(tab, :right, 1, 0)
   expect drawn(tab, ".side-left .placed .stud") == from_sketch(".###")
@@ -17,7 +17,7 @@ test "squares that only one side covers glow on both boards" {
 }
 
 test "a tile lands where its preview was, and the other board shows its shadow" {
-  tab = open_tab("/")
+  tab = open_page("/")
   tab.click("Turn the left tile")
   point(tab, :left, 1, 0)
   expect drawn(tab, ".side-left .preview .stud") == from_sketch(".#/.#/.#")
@@ -28,7 +28,7 @@ test "a tile lands where its preview was, and the other board shows its shadow" 
 }
 
 test "Turn and Flip change only their own side's tile" {
-  tab = open_tab("/")
+  tab = open_page("/")
   tab.click("Turn the right tile")
   tab.click("Turn the right tile")
   expect to_sketch(drawn(tab, ".side-right .hand .stud")) == ".#/##"
@@ -38,7 +38,7 @@ test "Turn and Flip change only their own side's tile" {
 }
 
 test "a tile can be dragged across the board, and off it" {
-  tab = open_tab("/")
+  tab = open_page("/")
   click_cell(tab, :left, 1, 0)
   tab.pointer_down()
   point(tab, :left, 3, 2)
@@ -51,7 +51,7 @@ test "a tile can be dragged across the board, and off it" {
 }
 
 test "a finger can slide a tile into place, and then drag it" {
-  tab = open_tab("/")
+  tab = open_page("/")
   board = css(".side-left .board")
   tab.finger_down(board, 550.0, 550.0)
   tab.finger_move(board, 150.0, 50.0)
@@ -66,7 +66,7 @@ test "a finger can slide a tile into place, and then drag it" {
 }
 
 test "the arrow keys stop at the edge, and Enter adds a tile or takes it back" {
-  tab = open_tab("/")
+  tab = open_page("/")
   keys(tab, :left, "up up up up up up left enter")
   expect drawn(tab, ".placed .stud") == from_sketch("..###")
   expect tab.has_text(css(".lock.side-left"), "Row 1, column 4, covered on the left only")
@@ -75,7 +75,7 @@ test "the arrow keys stop at the edge, and Enter adds a tile or takes it back" {
 }
 
 test "a second finger does nothing, and a canceled drag puts the tile back" {
-  tab = open_tab("/")
+  tab = open_page("/")
   click_cell(tab, :left, 1, 0)
   tab.finger_down(css(".side-left .board"), 10.0, 10.0)
   tab.finger_move(css(".side-left .board"), 150.0, 150.0)

@@ -1,6 +1,7 @@
 // The screen where a chest is opened.
 import icons { Icon }
 import ./boards { Boards }
+import ./chest { Chest }
 import ./chest_view { ChestDrawing }
 import ./game { Game }
 import ./letter { Letter }
@@ -8,11 +9,11 @@ import ./lock_view { Lock }
 import ./offer { Offer }
 import ./wording { status }
 
-pub view Play(offer: Offer, letter: Letter) {
+pub view Play(chest: Chest, offer: Offer) {
   var game = Game(Boards(offer.best.pair()))
 
   <main class="play">
-    <Stage game={@game} letter={letter}/>
+    <Stage game={@game} letter={chest.letter}/>
     <div class="left"><Lock game={edit @game} side={:left}/></div>
     <div class="right"><Lock game={edit @game} side={:right}/></div>
     <div class="bar">

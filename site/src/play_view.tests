@@ -1,11 +1,11 @@
-import test_tabs { css, open_tab }
+import test_tabs { css }
 import ./cell { from_sketch }
-import ./playing { drawn, is_chest_open, keys, open_first_chest, status_of }
+import ./playing { drawn, is_chest_open, keys, open_page, open_first_chest, status_of }
 
 with test_tabs
 
 test "the message stays hidden until both boards cover the same squares" {
-  tab = open_tab("/")
+  tab = open_page("/")
   expect not is_chest_open(tab) and status_of(tab) == "Press on either board to put down a tile."
   keys(tab, :left, "enter")
   expect status_of(tab) == "Still to cover: 3 squares on the right."
@@ -22,7 +22,7 @@ test "the message stays hidden until both boards cover the same squares" {
 }
 
 test "one more tile shuts the chest, and Undo opens it again" {
-  tab = open_tab("/")
+  tab = open_page("/")
   open_first_chest(tab)
   keys(tab, :left, "down enter")
   expect not is_chest_open(tab)
@@ -33,7 +33,7 @@ test "one more tile shuts the chest, and Undo opens it again" {
 }
 
 test "Clear empties both boards, and can be undone" {
-  tab = open_tab("/")
+  tab = open_page("/")
   expect tab.is_disabled("Clear") and tab.is_disabled("Undo")
   open_first_chest(tab)
   tab.click("Clear")

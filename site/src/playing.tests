@@ -1,7 +1,14 @@
 // Helpers that play the page, and read its drawings back.
-import test_tabs { BrowserTab, css }
+import test_tabs { BrowserTab, css, open_tab, wait }
 import ./boards { Side }
 import ./cell { Cell }
+
+// Opens the page, and waits for its searches.
+pub fn open_page(address: Str, browser: Str = "tab") -> BrowserTab {
+  tab = open_tab(address, browser: browser)
+  wait(1s)
+  tab
+}
 
 // Moves the mouse to the middle of a cell.
 pub fn point(tab: BrowserTab, side: Side, x: Int, y: Int) {

@@ -1,0 +1,37 @@
+// The row of chests that come with the page.
+import ./boards { Side }
+import ./chest { Chest, shelf }
+import ./locksmith
+import ./route { Route }
+import ./tile_view { TileIcon }
+import ./toy { name_of }
+
+task examine_the_shelf {
+  for chest in shelf { await locksmith.examine(chest.pair) }
+}
+
+// A chest's place stays empty until a match has been found for it.
+pub view Shelf(route: Route) {
+  <nav class="shelf" aria-label="Pip's chests">
+    for chest in shelf {
+      if locksmith.finding(chest.pair) is :found(_) {
+        <ShelfChest chest={chest} is_current={route == :play(chest)}/>
+      } else {
+        <span class="vacant"></span>
+      }
+    }
+  </nav>
+}
+
+view ShelfChest(chest: Chest, is_current: Bool) {
+  <a
+    href="#{chest.id}"
+    aria-label="Chest {chest.id}, {name_of(chest.pair.left)} and {name_of(chest.pair.right)}"
+    aria-current={if is_current { "page" }}
+  >
+    <b>{chest.id}</b>
+    for side in Side.all {
+      <span class="key side-{side.name}"><TileIcon tile={chest.pair.on(side).first_pose()}/></span>
+    }
+  </a>
+}

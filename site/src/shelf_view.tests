@@ -1,0 +1,25 @@
+import test_tabs { css, open_tab, wait }
+import ./playing { keys, open_page }
+
+with test_tabs
+
+test "a chest is offered only once a match has been found for it" {
+  tab = open_tab("/#12")
+  expect tab.count(css(".shelf a, .board")) == 0 and tab.is_visible("Trying the locks…")
+  wait(1s)
+  expect tab.count(css(".shelf a")) == 12 and tab.count(css(".board")) == 2
+}
+
+test "each chest has its own locks and boards, and Back returns to the last" {
+  tab = open_page("/")
+  keys(tab, :left, "enter")
+  tab.click("Chest 7, Bird and Star")
+  expect tab.texts(css(".tray h2")) == ["Bird", "Star"] and tab.count(css(".placed")) == 0
+  expect tab.texts(css(".shelf [aria-current]")) == ["7"] and tab.is_disabled("Undo")
+  tab.back()
+  expect tab.texts(css(".tray h2")) == ["Stick", "Corner"]
+}
+
+test "an address with no chest says so" {
+  expect open_page("/#13").is_visible("There's no chest at this link")
+}
