@@ -1,4 +1,5 @@
 // The two linked boards, and the rule that opens the chest.
+import json { Json }
 import ./cell { Cell, bounds, shifted }
 import ./shape { Shape, Tile }
 import ./tiling { Tiling, board_size }
@@ -21,8 +22,9 @@ pub fn Pair.on(self, side: Side) -> read Shape {
 
 pub data Boards { left: Tiling, right: Tiling }
 
-// Tiles that nothing has checked yet, such as a search's guess.
+// Tiles that nothing has checked yet, such as a search's guess or a saved game.
 pub data Layout { left: List<Tile> = [], right: List<Tile> = [] }
+Layout is Json
 
 // Leaves out any tile that doesn't fit.
 pub fn Boards.new(pair: Pair, layout: Layout = Layout {}) -> Boards {

@@ -1,16 +1,22 @@
 // The screen where a chest is opened.
 import icons { Icon }
-import ./boards { Boards }
 import ./chest { Chest }
 import ./chest_view { ChestDrawing }
 import ./game { Game }
 import ./letter { Letter }
 import ./lock_view { Lock }
 import ./offer { Offer }
+import ./saves
 import ./wording { status }
 
 pub view Play(chest: Chest, offer: Offer) {
-  var game = Game(Boards(offer.best.pair()))
+  var game = Game(saves.latest(chest))
+
+  task save {
+    restart on @game.boards
+
+    saves.record(chest, @game.boards)
+  }
 
   <main class="play">
     <Stage game={@game} letter={chest.letter}/>
