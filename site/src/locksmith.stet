@@ -16,3 +16,8 @@ pub fn examine(pair: Pair) {
   offer = await worker.run(() => find_offer(pair)) else find_offer(pair)
   _ = @findings.get_or_insert(pair, if offer is some(found) { :found(found) } else { :nothing })
 }
+
+pub fn improve(offer: Offer) {
+  improved = await worker.run(() => offer.improved()) else return
+  @findings[improved.best.pair()] = :found(improved)
+}

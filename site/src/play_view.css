@@ -16,7 +16,8 @@
 
 /* The stage's height is fixed, so that the boards stay put when the chest opens or shuts. */
 .stage { grid-area: stage; display: grid; grid-template: 184px auto / 100%; justify-items: center; }
-.stage > :global(svg) { max-width: 250px; }
+.drawing { position: relative; width: 100%; max-width: 250px; }
+.pin { position: absolute; top: 54%; left: 38%; width: 24%; animation: pop 400ms 1s backwards; }
 
 .tag { align-self: end; text-align: center; overflow-wrap: anywhere; }
 .tag h2 { margin: 0 0 8px; font-size: 1.3rem; line-height: 1.2; text-wrap: balance; }
@@ -61,12 +62,13 @@
 .bar p { flex: 1; margin: 0; font-weight: 600; }
 .tools { display: flex; gap: 6px; }
 
+@keyframes pop { from { scale: 3; rotate: -40deg; opacity: 0; } }
 @keyframes rise { from { translate: 0 150px; scale: 0.2; opacity: 0; } }
 
 @media (max-width: 1060px) {
   .play { grid-template: "stage stage" "left right" "bar bar" "prize prize" / 1fr 1fr; gap: 16px; }
   .stage { grid-template: 150px / 190px minmax(0, 400px); gap: 16px; justify-content: center; }
-  .stage > :global(svg) { order: -1; align-self: center; }
+  .drawing { order: -1; align-self: center; }
   .tag, .letter { align-self: center; text-align: left; }
   .bar { position: sticky; bottom: 6px; z-index: 2; }
 }

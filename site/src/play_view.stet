@@ -6,6 +6,9 @@ import ./game { Game }
 import ./letter { Letter }
 import ./lock_view { Lock }
 import ./offer { Offer }
+import ./prize_view { Prizes }
+import ./ribbon { ribbon_for }
+import ./ribbon_view { Rosette }
 import ./saves
 import ./wording { status }
 
@@ -19,11 +22,11 @@ pub view Play(chest: Chest, offer: Offer) {
   }
 
   <main class="play">
-    <Stage game={@game} letter={chest.letter}/>
+    <Stage game={@game} offer={offer} letter={chest.letter}/>
     <div class="left"><Lock game={edit @game} side={:left}/></div>
     <div class="right"><Lock game={edit @game} side={:right}/></div>
     <div class="bar">
-      <p role="status">{status(@game)}</p>
+      <p role="status">{status(@game, offer)}</p>
       <div class="tools">
         <button disabled={not @game.can_undo()} on.click={@game.undo()}>
           <Icon name={icons.undo_2}/>"Undo"
@@ -34,13 +37,19 @@ pub view Play(chest: Chest, offer: Offer) {
         <button disabled={@game.boards.tile_count() == 0} on.click={@game.clear()}>
           <Icon name={icons.eraser}/>"Clear"
         </button>
+        if @game.is_open() and chest.next() is some(next) {
+          <a class="button primary" href="#{next.id}">"Next chest"</a>
+        }
       </div>
+    </div>
+    <div class="prize">
+      <Prizes offer={offer} best={saves.best(chest)} on.restore={@game.change_to(value)}/>
     </div>
   </main>
 }
 
 // The message is only in the page while the chest is open.
-view Stage(game: Game, letter: Letter) {
+view Stage(game: Game, offer: Offer, letter: Letter) {
   <section class="stage" id="stage" aria-label="The toy chest">
     if game.is_open() {
       <blockquote class="letter" tabindex="0">
@@ -57,6 +66,11 @@ view Stage(game: Game, letter: Letter) {
         </p>
       </div>
     }
-    <ChestDrawing pair={game.boards.pair()} is_open={game.is_open()}/>
+    <div class="drawing">
+      <ChestDrawing pair={game.boards.pair()} is_open={game.is_open()}/>
+      if game.is_open() and ribbon_for(game.boards, offer) is some(ribbon) {
+        <div class="pin"><Rosette ribbon={ribbon}/></div>
+      }
+    </div>
   </section>
 }

@@ -34,3 +34,4 @@ a:hover { border-color: var(--primary); }
 a[aria-current] { border-color: var(--primary); background: #3a2f78; color: #fff; }
 .vacant { border-style: dashed; }
 .key { width: 24px; }
+.pin { position: absolute; top: -12px; right: -8px; z-index: 1; width: 22px; }

@@ -2,7 +2,10 @@
 import ./boards { Side }
 import ./chest { Chest, shelf }
 import ./locksmith
+import ./ribbon { Ribbon, ribbon_for }
+import ./ribbon_view { Rosette }
 import ./route { Route }
+import ./saves
 import ./tile_view { TileIcon }
 import ./toy { name_of }
 
@@ -14,8 +17,9 @@ task examine_the_shelf {
 pub view Shelf(route: Route) {
   <nav class="shelf" aria-label="Pip's chests">
     for chest in shelf {
-      if locksmith.finding(chest.pair) is :found(_) {
-        <ShelfChest chest={chest} is_current={route == :play(chest)}/>
+      if locksmith.finding(chest.pair) is :found(offer) {
+        ribbon = if saves.best(chest) is some(best) { ribbon_for(best, offer) } else { none }
+        <ShelfChest chest={chest} ribbon={ribbon} is_current={route == :play(chest)}/>
       } else {
         <span class="vacant"></span>
       }
@@ -23,15 +27,17 @@ pub view Shelf(route: Route) {
   </nav>
 }
 
-view ShelfChest(chest: Chest, is_current: Bool) {
-  <a
-    href="#{chest.id}"
-    aria-label="Chest {chest.id}, {name_of(chest.pair.left)} and {name_of(chest.pair.right)}"
-    aria-current={if is_current { "page" }}
-  >
+view ShelfChest(chest: Chest, ribbon: Ribbon?, is_current: Bool) {
+  <a href="#{chest.id}" aria-label={label(chest, ribbon)} aria-current={if is_current { "page" }}>
     <b>{chest.id}</b>
     for side in Side.all {
       <span class="key side-{side.name}"><TileIcon tile={chest.pair.on(side).first_pose()}/></span>
     }
+    if ribbon is some(won) { <span class="pin"><Rosette ribbon={won}/></span> }
   </a>
+}
+
+fn label(chest: Chest, ribbon: Ribbon?) -> Text {
+  name = "Chest {chest.id}, {name_of(chest.pair.left)} and {name_of(chest.pair.right)}"
+  if ribbon is some(won) { "{name}, {won.name} ribbon" } else { name }
 }

@@ -1,13 +1,16 @@
 // The sentences that tell the player how things stand.
 import ./boards { Side }
 import ./game { Game }
+import ./offer { Offer }
+import ./ribbon { Ribbon, ribbon_for }
 
 pub fn squares(count: Int) -> Text { count.with_noun("square", "squares") }
 
-pub fn status(game: Game) -> Text {
+pub fn status(game: Game, offer: Offer) -> Text {
   boards = game.shown()
-  if game.is_open() {
-    return "A match of {squares(boards.area())}. The chest is open!"
+  if game.is_open() and ribbon_for(boards, offer) is some(ribbon) {
+    outlook = outlook_for(ribbon, offer.is_proven_smallest)
+    return "A match of {squares(boards.area())} wins the {ribbon.name} ribbon! {outlook}"
   }
 
   if game.was_refused { return "There's no room for the tile there. Try turning it." }
@@ -22,4 +25,11 @@ pub fn status(game: Game) -> Text {
   })
 
   "Still to cover: {needs.join(" and ")}."
+}
+
+table outlook_for(ribbon: Ribbon, is_proven_smallest: Bool) -> Str {
+  :rainbow | _     => "You beat our best."
+  :gold    | true  => "None is smaller."
+  :gold    | false => "We know of none smaller."
+  _        | _     => "There's a smaller one."
 }

@@ -1,0 +1,40 @@
+.prizes {
+  padding: 6px 6px 8px;
+  border: 2px solid var(--panel-edge);
+  border-radius: 18px;
+  background: var(--panel);
+  font-size: 0.82rem;
+}
+
+ul { display: flex; margin: 0 0 6px; padding: 0; list-style: none; }
+
+li {
+  flex: 1;
+  padding: 4px 0;
+  border-radius: 12px;
+  font-size: 0.75rem;
+  line-height: 1.2;
+  text-align: center;
+}
+
+li :global(svg) { max-width: 28px; margin: 0 auto 2px; }
+li b { display: block; }
+.earned { background: light-dark(#ffedb8, #4a3f82); }
+
+p { display: flex; justify-content: center; align-items: center; gap: 8px; margin: 0; }
+p button { font-size: inherit; }
+
+.match-picture {
+  display: flex;
+  align-items: center;
+  gap: 20px;
+  margin-block: 12px;
+  padding: 20px;
+  border-radius: 16px;
+  background: var(--felt);
+  color: var(--glow);
+  font-size: 2rem;
+  font-weight: 700;
+}
+
+.match-picture svg { flex: 1; min-width: 0; max-height: var(--picture-height, 220px); }

@@ -1,0 +1,111 @@
+// The ribbons on offer, the page's own result, and the player's best.
+import widgets/dialog
+import ./boards { Boards, Side }
+import ./cell { bounds }
+import ./locksmith
+import ./offer { Offer }
+import ./paths { unit }
+import ./ribbon { Ribbon, ribbon_for, silver_limit }
+import ./ribbon_view { Rosette }
+import ./tile_view { Brick }
+import ./tiling { Tiling }
+import ./wording { squares }
+
+pub view Prizes(offer: Offer, best: Boards?, on.restore: Boards) {
+  var is_peeking = false
+  live earned = if best is some(boards) { ribbon_for(boards, offer) } else { none }
+
+  <section class="prizes" aria-label="Ribbons">
+    <ul>
+      for ribbon in Ribbon.all.reversed() if ribbon != :rainbow or not offer.is_proven_smallest {
+        <li class.earned={@earned == ribbon}>
+          <Rosette ribbon={ribbon}/>
+          <span><b>{ribbon.label}</b>" {requirement(ribbon, offer)}"</span>
+        </li>
+      }
+    </ul>
+    <p>
+      <Result offer={offer}/>
+      // The page's outline stays a secret until the player has found one.
+      if best is not none {
+        <button class="link" on.click={@is_peeking = true}>"Peek"</button>
+      }
+    </p>
+    if not offer.is_proven_smallest { <LongerSearch offer={offer}/> }
+    if best is some(boards) {
+      <p>
+        <span class="your-best">"Your best: " <b>{squares(boards.area())}</b></span>
+        <button class="link" on.click={on.restore(boards)}>"Put it back"</button>
+      </p>
+    }
+  </section>
+  if @is_peeking { <Peek offer={offer} on.close={@is_peeking = false}/> }
+}
+
+fn requirement(ribbon: Ribbon, offer: Offer) -> Text {
+  match ribbon {
+    :rainbow => "under {offer.best.area()}"
+    :gold => squares(offer.best.area())
+    :silver => "up to {silver_limit(offer)}"
+    :bronze => "any size"
+  }
+}
+
+pub view Result(offer: Offer) {
+  <span class="result">
+    "Ours: " <b>{squares(offer.best.area())}</b>
+    if offer.is_proven_smallest { ", proven smallest" } else { ", best known" }
+  </span>
+}
+
+view LongerSearch(offer: Offer) {
+  var has_tried = false
+
+  action search() {
+    skip if running
+
+    await locksmith.improve(offer)
+    @has_tried = true
+  }
+
+  <p>
+    if search.running {
+      <span class="spinner"></span> "Looking for a smaller one…"
+    } else if @has_tried {
+      "A longer search couldn't settle it."
+    } else {
+      <button class="link" on.click={search()}>"Search for a smaller one"</button>
+    }
+  </p>
+}
+
+view Peek(offer: Offer, on.close) {
+  <dialog.Dialog aria-label="The match that we found" on.close={on.close()}>
+    <h2>"The match that we found"</h2>
+    <MatchPicture boards={offer.best}/>
+    <footer><button on.click={on.close()}>"Close"</button></footer>
+  </dialog.Dialog>
+}
+
+pub view MatchPicture(boards: Boards) {
+  <div
+    class="match-picture"
+    role="img"
+    aria-label="One outline of {squares(boards.area())}, tiled in two ways"
+  >
+    <TilingPicture tiling={boards.left} side={:left}/>
+    "="
+    <TilingPicture tiling={boards.right} side={:right}/>
+  </div>
+}
+
+view TilingPicture(tiling: Tiling, side: Side) {
+  box = bounds(tiling.covered)
+
+  <svg
+    class="side-{side.name}"
+    viewBox="{box.corner.x * unit} {box.corner.y * unit} {box.width * unit} {box.height * unit}"
+  >
+    for i, tile in tiling.tiles key i { <Brick tile={tile}/> }
+  </svg>
+}

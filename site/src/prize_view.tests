@@ -1,0 +1,69 @@
+import test_tabs { css, wait }
+import ./cell { to_sketch }
+import ./playing { drawn, is_chest_open, open_first_chest, open_page, status_of }
+
+with test_tabs
+
+test "a larger match earns a lesser ribbon, and the best one is kept" {
+  tab = open_page("/")
+  expect tab.texts(css(".prizes li")) == ["Gold 6 squares", "Silver up to 12", "Bronze any size"]
+  expect tab.count(css(".earned, .shelf .rosette, .stage .rosette")) == 0
+  for (area, ribbon) in [(6, "gold"), (12, "silver"), (18, "bronze")] {
+    open_first_chest(tab)
+    expect status_of(tab).starts_with("A match of {area} squares wins the {ribbon} ribbon")
+    expect tab.count(css(".stage .ribbon-{ribbon}")) == 1
+  }
+
+  expect tab.texts(css(".earned, .your-best")) == ["Gold 6 squares", "Your best: 6 squares"]
+  expect tab.count(css(".shelf .ribbon-gold")) == 1
+  expect tab.is_visible("Chest 1, Stick and Corner, gold ribbon")
+}
+
+test "the best match can be put back after Clear" {
+  tab = open_page("/")
+  open_first_chest(tab)
+  tab.click("Clear")
+  tab.click("Put it back")
+  expect is_chest_open(tab)
+  tab.click("Next chest")
+  expect tab.texts(css(".tray h2")) == ["Block", "Boot"] and not is_chest_open(tab)
+}
+
+test "the page's outline can be seen only after the chest has been opened" {
+  tab = open_page("/")
+  expect not tab.is_visible("Peek")
+  open_first_chest(tab)
+  tab.click("Peek")
+  outline = drawn(tab, "dialog .side-left .stud")
+  expect to_sketch(outline) is "###/###" | "##/##/##"
+  expect drawn(tab, "dialog .side-right .stud") == outline
+}
+
+test "a result is labeled best known until a longer search has proved it" {
+  tab = open_page("/#12")
+  expect tab.texts(css(".result")) == ["Ours: 30 squares, best known"]
+  expect tab.texts(css(".prizes li"))[0] == "Rainbow under 30"
+  tab.click("Search for a smaller one")
+  wait(1s)
+  expect tab.texts(css(".result")) == ["Ours: 30 squares, proven smallest"]
+  expect tab.texts(css(".prizes li"))[0] == "Gold 30 squares"
+}
+
+// These areas were checked with a separate program.
+test "the other chests show their proven areas" {
+  tab = open_page("/")
+  for i, area in [6, 8, 8, 8, 8, 10, 10, 15, 16, 20, 30] {
+    tab.click(css(".shelf a", text: "{i + 1}"))
+    expect tab.texts(css(".result")) == ["Ours: {area} squares, proven smallest"]
+  }
+}
+
+test "a second tab's larger match doesn't replace the first tab's best" {
+  (first, second) = (open_page("/"), open_page("/"))
+  open_first_chest(second)
+  open_first_chest(first)
+  open_first_chest(second)
+  for tab in [first, second] {
+    expect tab.texts(css(".your-best")) == ["Your best: 6 squares"]
+  }
+}
