@@ -36,13 +36,14 @@
   filter: drop-shadow(0 0 14px #ffe45c);
 }
 
-.outline {
+.outline, .hinted {
   stroke: #fff;
   stroke-width: 11;
   stroke-linecap: round;
   animation: appear 600ms;
 }
 
+.hinted { stroke: #c9adff; }
 .preview { opacity: 0.55; }
 .blocked { --tile: #8b879f; --tile-dark: #5c5873; --tile-light: #a5a1b8; }
 .echo { stroke: #ffffffa0; stroke-width: 6; stroke-dasharray: 0 20; stroke-linecap: round; }

@@ -85,6 +85,9 @@ view Tiles(game: Game, side: Side) {
   for cell in @boards.missing(side.other()) key "{cell.x},{cell.y}" {
     <circle class="unmatched" cx={cell.x * unit + unit / 2} cy={cell.y * unit + unit / 2} r="23"/>
   }
+  if game.hint is some(:add(hinted, tile) | :stray(hinted, tile)) and hinted == side {
+    <path class="hinted" d={border_path(tile)}/>
+  }
   if game.is_open() {
     <path class="outline" d={border_path(@boards.on(side).covered)}/>
   }

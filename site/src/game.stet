@@ -3,6 +3,7 @@ import extra/undo
 import ./boards { Boards, Side }
 import ./cell { Cell }
 import ./hand { Hand }
+import ./hint { Hint, hint_for }
 import ./shape { Tile }
 import ./tiling { is_on_board }
 
@@ -17,6 +18,7 @@ pub type Game {
   pub readonly aim: Spot = Spot { side: :left, cell: Cell { y: 4, x: 4 } },
   pub readonly is_aiming: Bool = false,
   pub readonly was_refused: Bool = false,
+  pub readonly hint: Hint? = none,
   gesture: Gesture = :idle,
   left_hand: Hand,
   right_hand: Hand,
@@ -68,9 +70,8 @@ pub fn Game.release(edit self) {
   var next = @shown()
   if @gesture is :holding(tile) { next.on(@aim.side).remove(tile) }
   has_room = if @preview() is some(tile) { next.on(@aim.side).place(tile) } else { true }
-  if has_room { @change_to(next) }
-  @was_refused = not has_room
-  @cancel()
+  @settle()
+  if has_room { @change_to(next) } else { @was_refused = true }
 }
 
 // The boards as they're drawn, which is without a tile that's being carried.
@@ -107,6 +108,14 @@ pub fn Game.change_to(edit self, boards: Boards) {
 
 pub fn Game.clear(edit self) { @change_to(Boards(@boards.pair())) }
 
+pub fn Game.take_hint(edit self, goal: Boards) {
+  hint = hint_for(@boards, goal)
+  var next = copy @boards
+  if hint is :add(side, tile) { next.on(side).place(tile) }
+  @change_to(next)
+  @hint = hint
+}
+
 pub fn Game.can_undo(self) -> Bool { @history.can_undo() }
 
 pub fn Game.can_redo(self) -> Bool { @history.can_redo() }
@@ -124,4 +133,5 @@ pub fn Game.redo(edit self) {
 fn Game.settle(edit self) {
   @cancel()
   @was_refused = false
+  @hint = none
 }

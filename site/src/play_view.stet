@@ -37,7 +37,11 @@ pub view Play(chest: Chest, offer: Offer) {
         <button disabled={@game.boards.tile_count() == 0} on.click={@game.clear()}>
           <Icon name={icons.eraser}/>"Clear"
         </button>
-        if @game.is_open() and chest.next() is some(next) {
+        if not @game.boards.is_match() {
+          <button on.click={@game.take_hint(offer.best)}>
+            <Icon name={icons.lightbulb}/>"Hint"
+          </button>
+        } else if chest.next() is some(next) {
           <a class="button primary" href="#{next.id}">"Next chest"</a>
         }
       </div>

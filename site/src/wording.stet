@@ -1,6 +1,7 @@
 // The sentences that tell the player how things stand.
 import ./boards { Side }
 import ./game { Game }
+import ./hint { Hint }
 import ./offer { Offer }
 import ./ribbon { Ribbon, ribbon_for }
 
@@ -13,6 +14,7 @@ pub fn status(game: Game, offer: Offer) -> Text {
     return "A match of {squares(boards.area())} wins the {ribbon.name} ribbon! {outlook}"
   }
 
+  if game.hint is some(hint) { return explain(hint) }
   if game.was_refused { return "There's no room for the tile there. Try turning it." }
   if boards.tile_count() == 0 { return "Press on either board to put down a tile." }
   if boards.is_match() {
@@ -25,6 +27,14 @@ pub fn status(game: Game, offer: Offer) -> Text {
   })
 
   "Still to cover: {needs.join(" and ")}."
+}
+
+fn explain(hint: Hint) -> Text {
+  match hint {
+    :add(side, _) => "Here's a tile for the {side.name} board."
+    :stray(side, _) => "Our match does without the marked tile on the {side.name}."
+    :on_track => "These tiles can all stay. The rest is yours to find."
+  }
 }
 
 table outlook_for(ribbon: Ribbon, is_proven_smallest: Bool) -> Str {
