@@ -1,3 +1,4 @@
+import icons { Icon }
 import router
 import site
 import ./chest { Chest }
@@ -5,6 +6,7 @@ import ./locksmith
 import ./play_view { Play }
 import ./route { route_for }
 import ./shelf_view { Shelf }
+import ./workshop_view { Workshop }
 
 const config = site.Config { base: "./" }
 
@@ -16,10 +18,12 @@ view Page() {
       <h1>
         <span class="side-left">"One Shape,"</span> " " <span class="side-right">"Two Locks"</span>
       </h1>
+      <a class="button primary" href="#workshop"><Icon name={icons.gift}/>"Lock a message"</a>
     </header>
     <Shelf route={@route}/>
     match @route {
       :play(chest) => <Examined key={chest.id} chest={chest}/>
+      :workshop => <Workshop/>
       :unknown => <Notice title="There's no chest at this link">
         "Part of it may have been cut off. Ask your friend to send it again, or try a chest from the shelf."
       </Notice>

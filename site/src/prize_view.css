@@ -21,8 +21,8 @@ li :global(svg) { max-width: 28px; margin: 0 auto 2px; }
 li b { display: block; }
 .earned { background: light-dark(#ffedb8, #4a3f82); }
 
-p { display: flex; justify-content: center; align-items: center; gap: 8px; margin: 0; }
-p button { font-size: inherit; }
+.line { display: flex; justify-content: center; align-items: center; gap: 8px; }
+.link { font-size: inherit; }
 
 .match-picture {
   display: flex;

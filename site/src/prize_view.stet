@@ -12,7 +12,6 @@ import ./tiling { Tiling }
 import ./wording { squares }
 
 pub view Prizes(offer: Offer, best: Boards?, on.restore: Boards) {
-  var is_peeking = false
   live earned = if best is some(boards) { ribbon_for(boards, offer) } else { none }
 
   <section class="prizes" aria-label="Ribbons">
@@ -24,22 +23,21 @@ pub view Prizes(offer: Offer, best: Boards?, on.restore: Boards) {
         </li>
       }
     </ul>
-    <p>
+    <div class="line">
       <Result offer={offer}/>
       // The page's outline stays a secret until the player has found one.
       if best is not none {
-        <button class="link" on.click={@is_peeking = true}>"Peek"</button>
+        <Peek offer={offer}/>
       }
-    </p>
+    </div>
     if not offer.is_proven_smallest { <LongerSearch offer={offer}/> }
     if best is some(boards) {
-      <p>
+      <div class="line">
         <span class="your-best">"Your best: " <b>{squares(boards.area())}</b></span>
         <button class="link" on.click={on.restore(boards)}>"Put it back"</button>
-      </p>
+      </div>
     }
   </section>
-  if @is_peeking { <Peek offer={offer} on.close={@is_peeking = false}/> }
 }
 
 fn requirement(ribbon: Ribbon, offer: Offer) -> Text {
@@ -68,7 +66,7 @@ view LongerSearch(offer: Offer) {
     @has_tried = true
   }
 
-  <p>
+  <div class="line">
     if search.running {
       <span class="spinner"></span> "Looking for a smaller one…"
     } else if @has_tried {
@@ -76,15 +74,20 @@ view LongerSearch(offer: Offer) {
     } else {
       <button class="link" on.click={search()}>"Search for a smaller one"</button>
     }
-  </p>
+  </div>
 }
 
-view Peek(offer: Offer, on.close) {
-  <dialog.Dialog aria-label="The match that we found" on.close={on.close()}>
-    <h2>"The match that we found"</h2>
-    <MatchPicture boards={offer.best}/>
-    <footer><button on.click={on.close()}>"Close"</button></footer>
-  </dialog.Dialog>
+pub view Peek(offer: Offer) {
+  var is_peeking = false
+
+  <button class="link" on.click={@is_peeking = true}>"Peek"</button>
+  if @is_peeking {
+    <dialog.Dialog aria-label="The match that we found" on.close={@is_peeking = false}>
+      <h2>"The match that we found"</h2>
+      <MatchPicture boards={offer.best}/>
+      <footer><button on.click={@is_peeking = false}>"Close"</button></footer>
+    </dialog.Dialog>
+  }
 }
 
 pub view MatchPicture(boards: Boards) {

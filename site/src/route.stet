@@ -2,10 +2,11 @@
 import ./chest { Chest, shelf }
 import ./link { unpack }
 
-pub type Route = play(Chest) | unknown
+pub type Route = play(Chest) | workshop | unknown
 
 pub fn route_for(fragment: Str) -> Route {
   if fragment.is_empty() { return :play(shelf[0]) }
+  if fragment == "workshop" { return :workshop }
   chest = shelf.first_where(it => it.id == fragment) else unpack(fragment) else return :unknown
   :play(chest)
 }

@@ -1,0 +1,35 @@
+.workshop {
+  display: grid;
+  grid-template-columns: minmax(0, 440px) 310px minmax(0, 440px);
+  gap: 20px 28px;
+  justify-content: center;
+  align-items: start;
+}
+
+.bench { grid-area: 1 / 2; display: grid; gap: 10px; }
+.drawing { width: 200px; height: 160px; margin: auto; }
+.drawing:empty { border: 3px dashed var(--panel-edge); border-radius: 50px 50px 12px 12px; }
+
+.verdict {
+  display: grid;
+  align-content: center;
+  min-height: 46px;
+  margin: 0;
+  font-size: 0.875rem;
+  text-align: center;
+}
+
+textarea { min-height: 84px; }
+.sharing { display: flex; flex-wrap: wrap; gap: 8px; }
+.sharing > * { flex: 1; }
+.sharing input, .sharing small { flex-basis: 100%; min-width: 0; color: var(--muted-foreground); }
+.sharing small { text-align: center; }
+
+@media (max-width: 1060px) {
+  .workshop { grid-template-columns: repeat(2, minmax(0, 440px)); }
+  .bench { grid-area: auto / 1 / auto / -1; width: min(100%, 440px); margin: auto; }
+}
+
+@media (max-width: 640px) {
+  .workshop { grid-template-columns: 100%; }
+}

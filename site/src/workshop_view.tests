@@ -1,0 +1,86 @@
+import test_tabs { BrowserTab, css, wait }
+import ./playing { open_first_chest, open_page }
+
+with test_tabs
+
+fn workshop_with(left: Str, right: Str) -> BrowserTab {
+  tab = open_page("/")
+  tab.click("Lock a message")
+  tab.click("{left} for the left lock")
+  tab.click("{right} for the right lock")
+  tab.type("Your message", "Meet me at the swings")
+  wait(1s)
+  tab
+}
+
+fn toggle_left(tab: BrowserTab, row: Int, column: Int) -> Text {
+  tab.click(css(".side-left [aria-label='Row {row}, column {column}']"))
+  tab.texts(css(".side-left .name")).join("")
+}
+
+test "a message goes from the workshop to a friend's browser" {
+  tab = workshop_with("Stick", "Corner")
+  tab.type("Your name", " Sam ")
+  tab.click("Copy the link")
+  link = tab.value("The link")
+  expect tab.copied() == link and link.starts_with("http")
+
+  friend = open_page("/#{link.cut('#').1 else ""}", browser: "phone")
+  expect friend.texts(css(".tray h2")) == ["Stick", "Corner"]
+  open_first_chest(friend)
+  expect friend.texts(css(".letter p, .letter footer")) == ["Meet me at the swings", "from Sam"]
+}
+
+test "there's no link while the search runs, or if it finds nothing" {
+  tab = workshop_with("Block", "Tee")
+  expect tab.is_enabled("Copy the link")
+  expect tab.texts(css(".result")) == ["Ours: 16 squares, proven smallest"]
+  tab.click("Star for the right lock")
+  expect tab.is_disabled("Copy the link") and tab.has_text(css(".verdict"), "Looking for")
+  wait(1s)
+  expect tab.is_disabled("Copy the link") and tab.has_text(css(".verdict"), "We found no outline")
+}
+
+test "a search that's overtaken doesn't answer for the new pair" {
+  tab = workshop_with("Block", "Tee")
+  tab.click("Rod for the right lock")
+  tab.click("Star for the right lock")
+  wait(1s)
+  expect tab.has_text(css(".verdict"), "We found no outline")
+}
+
+test "there's no link for two locks of one shape" {
+  tab = workshop_with("Cup", "Cup")
+  expect tab.is_disabled("Copy the link") and tab.is_visible("Choose two different tiles.")
+}
+
+test "a changed message has to be copied again, and a blank one can't be" {
+  tab = workshop_with("Block", "Tee")
+  tab.click("Copy the link")
+  expect tab.has_text(css(".sharing"), "Copied")
+  tab.type("Your message", "No, the slide")
+  expect not tab.has_text(css(".sharing"), "Copied")
+  tab.type("Your message", "  ")
+  expect tab.is_disabled("Copy the link")
+}
+
+test "a drawn tile is named, or else its flaw is" {
+  tab = workshop_with("Domino", "Corner")
+  expect toggle_left(tab, 3, 3) == "Use at least 2 squares"
+  expect toggle_left(tab, 3, 4) == "Join the squares edge to edge"
+    and tab.is_disabled("Copy the link")
+  expect toggle_left(tab, 3, 3) == "Stick"
+  expect toggle_left(tab, 2, 2) == "Boot"
+  expect toggle_left(tab, 2, 4) == "Cup"
+  expect toggle_left(tab, 2, 3) == "Doodle"
+  expect toggle_left(tab, 1, 3) == "Use at most 6 squares"
+}
+
+test "the draft is still there after trying the chest" {
+  tab = workshop_with("Block", "Tee")
+  tab.click("Try it first")
+  expect tab.is_visible("A message from a friend is locked inside")
+  tab.back()
+  expect tab.value("Your message") == "Meet me at the swings"
+  expect tab.texts(css(".name")) == ["Block", "Tee"]
+}
