@@ -2,6 +2,7 @@ import icons { Icon }
 import router
 import site
 import ./chest { Chest }
+import ./help_view { Help }
 import ./locksmith
 import ./play_view { Play }
 import ./route { route_for }
@@ -18,6 +19,7 @@ view Page() {
       <h1>
         <span class="side-left">"One Shape,"</span> " " <span class="side-right">"Two Locks"</span>
       </h1>
+      <Help/>
       <a class="button primary" href="#workshop"><Icon name={icons.gift}/>"Lock a message"</a>
     </header>
     <Shelf route={@route}/>

@@ -2,6 +2,7 @@
 import icons { Icon }
 import ./chest { Chest }
 import ./chest_view { ChestDrawing }
+import ./commands { Shortcuts }
 import ./game { Game }
 import ./letter { Letter }
 import ./lock_view { Lock }
@@ -22,6 +23,7 @@ pub view Play(chest: Chest, offer: Offer) {
   }
 
   <main class="play">
+    <Shortcuts game={edit @game}/>
     <Stage game={@game} offer={offer} letter={chest.letter}/>
     <div class="left"><Lock game={edit @game} side={:left}/></div>
     <div class="right"><Lock game={edit @game} side={:right}/></div>

@@ -1,0 +1,41 @@
+import test_tabs { css }
+import ./cell { from_sketch, to_sketch }
+import ./playing { click_cell, drawn, keys, open_page, point }
+
+with test_tabs
+
+test "R, F and a right click work on the board under the mouse" {
+  tab = open_page("/")
+  point(tab, :right, 5, 5)
+  tab.press("r")
+  tab.press("r")
+  expect to_sketch(drawn(tab, ".preview .stud")) == ".#/##"
+  tab.press("f")
+  tab.press("f")
+  expect to_sketch(drawn(tab, ".preview .stud")) == ".#/##"
+  tab.right_click(css(".side-right .board"))
+  expect to_sketch(drawn(tab, ".preview .stud")) == "#./##" and tab.count(css(".placed")) == 0
+  tab.press("f")
+  expect to_sketch(drawn(tab, ".preview .stud")) == ".#/##"
+}
+
+test "Escape puts a dragged tile back" {
+  tab = open_page("/")
+  click_cell(tab, :left, 1, 0)
+  tab.pointer_down()
+  point(tab, :left, 5, 5)
+  tab.press("escape")
+  tab.pointer_up()
+  expect drawn(tab, ".placed .stud") == from_sketch("###")
+}
+
+test "the keys undo and redo, but not behind a dialog" {
+  tab = open_page("/")
+  keys(tab, :left, "enter ctrl+z")
+  expect tab.count(css(".placed")) == 0
+  tab.press("ctrl+shift+z")
+  tab.click("How to play")
+  tab.press("ctrl+z")
+  tab.press("escape")
+  expect tab.count(css("dialog")) == 0 and tab.count(css(".placed")) == 1
+}

@@ -1,0 +1,2 @@
+h2 { outline: none; }
+.example { --picture-height: 84px; }

@@ -1,0 +1,46 @@
+import icons { Icon }
+import widgets/dialog
+import widgets/shortcuts
+import ./boards { Pair }
+import ./commands { commands }
+import ./offer { find_offer }
+import ./prize_view { MatchPicture }
+import ./toy { Toy }
+
+pub view Help() {
+  var is_open = false
+
+  <button aria-label="How to play" on.click={@is_open = true}>
+    <Icon name={icons.circle_question_mark}/><span class="wide-only">"How to play"</span>
+  </button>
+  if @is_open {
+    <dialog.Dialog aria-label="How to play" on.close={@is_open = false}>
+      <h2 tabindex="-1" autofocus>"How to play"</h2>
+      <Rules/>
+      <footer><button class="primary" on.click={@is_open = false}>"Got it"</button></footer>
+    </dialog.Dialog>
+  }
+}
+
+view Rules() {
+  // This pair isn't on the shelf, so it spoils nothing.
+  live example = find_offer(Pair { left: Toy.domino.shape(), right: Toy.zigzag.shape() })
+
+  <p>
+    "Invent one outline that can be filled with either lock's tile, and build it in the same place on both boards. It may have holes."
+  </p>
+  if @example is some(offer) {
+    <div class="example"><MatchPicture boards={offer.best}/></div>
+  }
+  <ul>
+    <li>
+      "Press an empty square to add a tile. Press a tile to take it back, or drag it to move it."
+    </li>
+    <li>"A square glows while just one board covers it."</li>
+    <li>
+      "A smaller match earns a better ribbon. Where ours is only the best known, you might even beat it."
+    </li>
+    <li>"Without a mouse, Tab to a board, and use the arrow keys and Enter."</li>
+  </ul>
+  <div class="wide-only"><shortcuts.Sheet commands={commands}/></div>
+}
