@@ -1,6 +1,6 @@
 // One board: what it shows, and how the pointer and the keys reach the game.
 import ./boards { Side }
-import ./cell { Cell }
+import ./cell { Cell, origin }
 import ./game { Game, Spot }
 import ./paths { body_path, border_path, unit }
 import ./tile_view { Brick }
@@ -39,11 +39,15 @@ pub view Board(edit game: Game, side: Side) {
     @game.release()
   }
 
+  fn move_cursor(step: Cell) {
+    @game.point_at(Spot { side, cell: nearest_on_board(@game.aim.cell.plus(step)) })
+  }
+
   fn use_key(event: KeyEvent) {
     if @game.is_pressed() or event.alt or event.ctrl or event.meta { return }
     step = step_for(event.key) else return
     event.prevent_default()
-    @game.point_at(Spot { side, cell: nearest_on_board(@game.aim.cell.plus(step)) })
+    move_cursor(step)
     if event.key is "Enter" | " " and not event.repeat {
       @game.press()
       @game.release()
@@ -64,7 +68,7 @@ pub view Board(edit game: Game, side: Side) {
     on.pointercancel={if not is_stray(event) { @game.leave(side) }}
     on.contextmenu.prevent={if not event.touch { @game.hand(side).turn() }}
     on.keydown={use_key(event)}
-    on.focus={@game.point_at(Spot { side, cell: nearest_on_board(@game.aim.cell) })}
+    on.keyup={if event.key == "Tab" { move_cursor(origin) }}
     on.blur={@game.leave(side)}
   >
     <path class="grid" d={grid_path}/>

@@ -85,3 +85,16 @@ test "a second finger does nothing, and a canceled drag puts the tile back" {
   tab.cancel_touch()
   expect drawn(tab, ".placed .stud") == from_sketch("###")
 }
+
+test "a tap that takes a tile back leaves no preview in its place" {
+  tab = open_page("/")
+  for side in ["left", "right", "left"] { tab.tap(css(".side-{side} .board")) }
+  expect tab.texts(css(".tally")) == ["0 tiles", "1 tile"] and tab.count(css(".preview")) == 0
+}
+
+test "tabbing to a board shows its cursor" {
+  tab = open_page("/")
+  tab.focus("Flip the left tile")
+  tab.press("tab")
+  expect drawn(tab, ".side-right .cursor") == [Cell { y: 4, x: 4 }]
+}
