@@ -5,6 +5,7 @@
 :root {
   --font-sans: ui-rounded, "Nunito", "Trebuchet MS", "Liberation Sans", sans-serif;
   --font-heading: ui-rounded, "Arial Rounded MT Bold", "Trebuchet MS", sans-serif;
+  scroll-behavior: smooth;
   --font-size: 16px;
   --radius: 12px;
   --felt: #221d42;
@@ -36,5 +37,6 @@ h1, h2, h3 { font-weight: 700; }
 .side-right { --tile: #22b2c2; --tile-dark: #127684; --tile-light: #6ad8e2; }
 
 @media (prefers-reduced-motion: reduce) {
+  :root { scroll-behavior: auto; }
   * { animation: none !important; transition: none !important; }
 }

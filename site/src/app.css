@@ -4,7 +4,7 @@
   gap: 14px;
   max-width: 1560px;
   margin: auto;
-  padding: 12px 28px;
+  padding: 12px min(2vw, 28px);
 }
 
 header { display: flex; flex-wrap: wrap; align-items: center; gap: 8px; }

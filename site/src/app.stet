@@ -20,7 +20,9 @@ view Page() {
         <span class="side-left">"One Shape,"</span> " " <span class="side-right">"Two Locks"</span>
       </h1>
       <Help/>
-      <a class="button primary" href="#workshop"><Icon name={icons.gift}/>"Lock a message"</a>
+      <a class="button primary" href="#workshop" aria-label="Lock a message">
+        <Icon name={icons.gift}/><span class="wide-only">"Lock a message"</span>
+      </a>
     </header>
     <Shelf route={@route}/>
     match @route {

@@ -22,7 +22,7 @@
 
 .wanted {
   scale: 0.8;
-  fill: #ffd95a70;
+  fill: #ffd95a55;
   stroke: var(--glow);
   stroke-width: 8;
   filter: drop-shadow(0 0 16px #ffc21a);

@@ -8,10 +8,16 @@
 }
 
 .tray { display: flex; align-items: center; gap: 8px; }
-.hand { flex: none; width: 76px; padding: 5px; border-radius: 14px; background: var(--felt); }
+.hand { flex: none; width: min(18%, 76px); padding: 10px; border-radius: 14px; background: var(--felt); }
 hgroup { flex: 1; margin: 0 0 0 4px; }
 h2 { margin: 0; font-size: 1.25rem; }
 .tally { margin: 0; }
+
+kbd { margin-left: 2px; }
+
+@media (max-width: 1200px), (max-height: 740px), (hover: none) {
+  kbd { display: none; }
+}
 
 @media (max-width: 640px) {
   .lock { grid-template-columns: 1fr 68px; gap: 8px; align-items: center; }
@@ -19,6 +25,7 @@ h2 { margin: 0; font-size: 1.25rem; }
   .tray { flex-direction: column; align-items: stretch; text-align: center; }
   .tray button { flex-direction: column; gap: 2px; height: auto; padding: 7px 0; }
   .hand { width: auto; }
+  .tally { font-size: 0.85rem; }
   hgroup { margin: 0; }
   h2 { font-size: 0.95rem; }
 }

@@ -18,10 +18,10 @@ pub view Lock(edit game: Game, side: Side) {
         <p class="tally">{@tiling.tiles.size.with_noun("tile", "tiles")}</p>
       </hgroup>
       <button aria-label="Turn the {side.name} tile" on.click={@game.hand(side).turn()}>
-        <Icon name={icons.rotate_cw}/>"Turn"
+        <Icon name={icons.rotate_cw}/>"Turn"<kbd>"R"</kbd>
       </button>
       <button aria-label="Flip the {side.name} tile" on.click={@game.hand(side).flip()}>
-        <Icon name={icons.flip_horizontal_2}/>"Flip"
+        <Icon name={icons.flip_horizontal_2}/>"Flip"<kbd>"F"</kbd>
       </button>
     </div>
     <p class="sr-only" aria-live="polite">

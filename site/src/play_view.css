@@ -5,8 +5,8 @@
   grid-template:
     "left stage right" auto
     "left prize right" 1fr
-    "bar bar bar" auto / var(--board) 290px var(--board);
-  gap: 12px 28px;
+    "bar bar bar" auto / var(--board) 304px var(--board);
+  gap: 12px 22px;
   justify-content: center;
 }
 
@@ -50,6 +50,9 @@
 
 .bar {
   grid-area: bar;
+  position: sticky;
+  bottom: 6px;
+  z-index: 2;
   display: flex;
   align-items: center;
   gap: 6px 16px;
@@ -60,17 +63,21 @@
 }
 
 .bar p { flex: 1; margin: 0; font-weight: 600; }
-.tools { display: flex; gap: 6px; }
+.tools { display: flex; flex-wrap: wrap; justify-content: center; gap: 6px; }
 
 @keyframes pop { from { scale: 3; rotate: -40deg; opacity: 0; } }
 @keyframes rise { from { translate: 0 150px; scale: 0.2; opacity: 0; } }
 
 @media (max-width: 1060px) {
-  .play { grid-template: "stage stage" "left right" "bar bar" "prize prize" / 1fr 1fr; gap: 16px; }
+  .play {
+    grid-template: "stage stage" "left right" "bar bar" "prize prize" / minmax(0, 1fr) minmax(0, 1fr);
+    gap: 16px;
+  }
+
   .stage { grid-template: 150px / 190px minmax(0, 400px); gap: 16px; justify-content: center; }
   .drawing { order: -1; align-self: center; }
   .tag, .letter { align-self: center; text-align: left; }
-  .bar { position: sticky; bottom: 6px; z-index: 2; }
+  .prize { width: min(100%, 440px); margin: auto; }
 }
 
 @media (max-width: 640px) {

@@ -22,6 +22,13 @@ pub view Play(chest: Chest, offer: Offer) {
     saves.record(chest, @game.boards)
   }
 
+  // On a small screen the chest may have been scrolled away when it opens.
+  task show_the_chest {
+    run while @game.is_open()
+
+    Window.scroll_into_view("stage")
+  }
+
   <main class="play">
     <Shortcuts game={edit @game}/>
     <Stage game={@game} offer={offer} letter={chest.letter}/>
@@ -29,29 +36,35 @@ pub view Play(chest: Chest, offer: Offer) {
     <div class="right"><Lock game={edit @game} side={:right}/></div>
     <div class="bar">
       <p role="status">{status(@game, offer)}</p>
-      <div class="tools">
-        <button disabled={not @game.can_undo()} on.click={@game.undo()}>
-          <Icon name={icons.undo_2}/>"Undo"
-        </button>
-        <button disabled={not @game.can_redo()} on.click={@game.redo()}>
-          <Icon name={icons.redo_2}/>"Redo"
-        </button>
-        <button disabled={@game.boards.tile_count() == 0} on.click={@game.clear()}>
-          <Icon name={icons.eraser}/>"Clear"
-        </button>
-        if not @game.boards.is_match() {
-          <button on.click={@game.take_hint(offer.best)}>
-            <Icon name={icons.lightbulb}/>"Hint"
-          </button>
-        } else if chest.next() is some(next) {
-          <a class="button primary" href="#{next.id}">"Next chest"</a>
-        }
-      </div>
+      <Tools game={edit @game} chest={chest} offer={offer}/>
     </div>
     <div class="prize">
       <Prizes offer={offer} best={saves.best(chest)} on.restore={@game.change_to(value)}/>
     </div>
   </main>
+}
+
+view Tools(edit game: Game, chest: Chest, offer: Offer) {
+  <div class="tools">
+    <button disabled={not @game.can_undo()} on.click={@game.undo()}>
+      <Icon name={icons.undo_2}/>"Undo"
+    </button>
+    <button disabled={not @game.can_redo()} on.click={@game.redo()}>
+      <Icon name={icons.redo_2}/>"Redo"
+    </button>
+    <button disabled={@game.boards.tile_count() == 0} on.click={@game.clear()}>
+      <Icon name={icons.eraser}/>"Clear"
+    </button>
+    if not @game.boards.is_match() {
+      <button on.click={@game.take_hint(offer.best)}>
+        <Icon name={icons.lightbulb}/>"Hint"
+      </button>
+    } else if chest.next() is some(next) {
+      <a class="button primary" href="#{next.id}">"Next chest"</a>
+    } else {
+      <a class="button primary" href="#workshop">"Send one"</a>
+    }
+  </div>
 }
 
 // The message is only in the page while the chest is open.

@@ -21,7 +21,7 @@ li :global(svg) { max-width: 28px; margin: 0 auto 2px; }
 li b { display: block; }
 .earned { background: light-dark(#ffedb8, #4a3f82); }
 
-.line { display: flex; justify-content: center; align-items: center; gap: 8px; }
+.line { display: flex; flex-wrap: wrap; justify-content: center; align-items: center; gap: 0 8px; }
 .link { font-size: inherit; }
 
 .match-picture {

@@ -51,7 +51,7 @@ fn requirement(ribbon: Ribbon, offer: Offer) -> Text {
 
 pub view Result(offer: Offer) {
   <span class="result">
-    "Ours: " <b>{squares(offer.best.area())}</b>
+    "Our match: " <b>{squares(offer.best.area())}</b>
     if offer.is_proven_smallest { ", proven smallest" } else { ", best known" }
   </span>
 }

@@ -41,11 +41,11 @@ test "the page's outline can be seen only after the chest has been opened" {
 
 test "a result is labeled best known until a longer search has proved it" {
   tab = open_page("/#12")
-  expect tab.texts(css(".result")) == ["Ours: 30 squares, best known"]
+  expect tab.texts(css(".result")) == ["Our match: 30 squares, best known"]
   expect tab.texts(css(".prizes li"))[0] == "Rainbow under 30"
   tab.click("Search for a smaller one")
   wait(1s)
-  expect tab.texts(css(".result")) == ["Ours: 30 squares, proven smallest"]
+  expect tab.texts(css(".result")) == ["Our match: 30 squares, proven smallest"]
   expect tab.texts(css(".prizes li"))[0] == "Gold 30 squares"
 }
 
@@ -54,7 +54,7 @@ test "the other chests show their proven areas" {
   tab = open_page("/")
   for i, area in [6, 8, 8, 8, 8, 10, 10, 15, 16, 20, 30] {
     tab.click(css(".shelf a", text: "{i + 1}"))
-    expect tab.texts(css(".result")) == ["Ours: {area} squares, proven smallest"]
+    expect tab.texts(css(".result")) == ["Our match: {area} squares, proven smallest"]
   }
 }
 

@@ -28,7 +28,18 @@ pub view Shelf(route: Route) {
 }
 
 view ShelfChest(chest: Chest, ribbon: Ribbon?, is_current: Bool) {
-  <a href="#{chest.id}" aria-label={label(chest, ribbon)} aria-current={if is_current { "page" }}>
+  task show_on_the_shelf {
+    run while is_current
+
+    Window.scroll_into_view("chest-{chest.id}")
+  }
+
+  <a
+    id="chest-{chest.id}"
+    href="#{chest.id}"
+    aria-label={label(chest, ribbon)}
+    aria-current={if is_current { "page" }}
+  >
     <b>{chest.id}</b>
     for side in Side.all {
       <span class="key side-{side.name}"><TileIcon tile={chest.pair.on(side).first_pose()}/></span>

@@ -7,6 +7,7 @@
 }
 
 .bench { grid-area: 1 / 2; display: grid; gap: 10px; }
+h2 { margin: 0; font-size: 1.3rem; text-align: center; }
 .drawing { width: 200px; height: 160px; margin: auto; }
 .drawing:empty { border: 3px dashed var(--panel-edge); border-radius: 50px 50px 12px 12px; }
 
@@ -23,7 +24,7 @@ textarea { min-height: 84px; }
 .sharing { display: flex; flex-wrap: wrap; gap: 8px; }
 .sharing > * { flex: 1; }
 .sharing input, .sharing small { flex-basis: 100%; min-width: 0; color: var(--muted-foreground); }
-.sharing small { text-align: center; }
+.sharing small { font-size: 0.8rem; text-align: center; }
 
 @media (max-width: 1060px) {
   .workshop { grid-template-columns: repeat(2, minmax(0, 440px)); }

@@ -28,7 +28,8 @@ pub view Workshop() {
   <main class="workshop">
     <ShapePicker side={:left} cells={edit @left_cells}/>
     <ShapePicker side={:right} cells={edit @right_cells}/>
-    <section class="bench" aria-label="Your chest">
+    <section class="bench">
+      <h2>"Lock a message for a friend"</h2>
       <div class="drawing">
         if @pair is some(pair) { <ChestDrawing pair={pair} is_open={false}/> }
       </div>

@@ -34,7 +34,7 @@ test "a message goes from the workshop to a friend's browser" {
 test "there's no link while the search runs, or if it finds nothing" {
   tab = workshop_with("Block", "Tee")
   expect tab.is_enabled("Copy the link")
-  expect tab.texts(css(".result")) == ["Ours: 16 squares, proven smallest"]
+  expect tab.texts(css(".result")) == ["Our match: 16 squares, proven smallest"]
   tab.click("Star for the right lock")
   expect tab.is_disabled("Copy the link") and tab.has_text(css(".verdict"), "Looking for")
   wait(1s)
