@@ -1,11 +1,27 @@
 .lock { display: grid; gap: 18px; align-content: start; }
 
 .frame {
+  position: relative;
   padding: 10px;
   border-radius: 20px;
   background: var(--tile);
   box-shadow: 0 6px 0 var(--tile-dark), 0 18px 30px -10px #2b163666;
 }
+
+.invitation {
+  position: absolute;
+  inset: 0;
+  display: grid;
+  gap: 20px;
+  align-content: center;
+  justify-items: center;
+  color: #d9d3f7;
+  pointer-events: none;
+}
+
+.invitation :global(svg.tile-icon) { width: 28%; animation: bob 2.4s 4 alternate ease-in-out; }
+
+@keyframes bob { to { translate: 0 -10px; rotate: -6deg; } }
 
 .tray { display: flex; align-items: center; gap: 8px; }
 .hand { flex: none; width: min(18%, 76px); padding: 10px; border-radius: 14px; background: var(--felt); }

@@ -10,7 +10,15 @@ pub view Lock(edit game: Game, side: Side) {
   live tiling = @game.shown().on(side)
 
   <section class="lock side-{side.name}" aria-label="{side.label} lock">
-    <div class="frame"><Board game={edit @game} side={side}/></div>
+    <div class="frame">
+      <Board game={edit @game} side={side}/>
+      if @game.boards.tile_count() == 0 and not @game.is_aiming {
+        <div class="invitation">
+          <TileIcon tile={@game.hand(side).cells}/>
+          "Press anywhere to add a {name_of(@tiling.shape)}"
+        </div>
+      }
+    </div>
     <div class="tray">
       <div class="hand"><TileIcon tile={@game.hand(side).cells}/></div>
       <hgroup>

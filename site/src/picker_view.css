@@ -8,8 +8,8 @@
   box-shadow: 0 6px 0 var(--tile-dark);
 }
 
-h2, p { margin: 0; }
-h2 { color: light-dark(var(--tile-dark), var(--tile-light)); }
+h3, p { margin: 0; }
+h3 { color: light-dark(var(--tile-dark), var(--tile-light)); }
 .name { font-size: 1.25rem; font-weight: 700; line-height: 1.2; margin-bottom: 4px; }
 .muted { font-size: 0.875rem; }
 .drawing { display: grid; grid-template-columns: 52% 1fr; gap: 14px; align-items: center; }

@@ -9,7 +9,7 @@ pub view ShapePicker(side: Side, edit cells: List<Cell>) {
   live shape = shape_of(@cells)
 
   <section class="picker side-{side.name}" aria-label="{side.label} lock">
-    <h2>"{side.label} lock"</h2>
+    <h3>"{side.label} lock"</h3>
     <div class="drawing">
       <Pad cells={edit @cells}/>
       <div>

@@ -6,8 +6,11 @@ with test_tabs
 
 test "the message stays hidden until both boards cover the same squares" {
   tab = open_page("/")
-  expect not is_chest_open(tab) and status_of(tab) == "Press on either board to put down a tile."
+  expect not is_chest_open(tab)
+    and status_of(tab) == "Start on either board. Squares will glow until both cover them."
+  expect tab.is_visible("Press anywhere to add a Stick")
   keys(tab, :left, "enter")
+  expect tab.count(css(".invitation")) == 0
   expect status_of(tab) == "Still to cover: 3 squares on the right."
   keys(tab, :right, "left enter")
   expect status_of(tab) == "Still to cover: 1 square on the left and 1 square on the right."

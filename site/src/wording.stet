@@ -16,7 +16,10 @@ pub fn status(game: Game, offer: Offer) -> Text {
 
   if game.hint is some(hint) { return explain(hint) }
   if game.was_refused { return "There's no room for the tile there. Try turning it." }
-  if boards.tile_count() == 0 { return "Press on either board to put down a tile." }
+  if boards.tile_count() == 0 {
+    return "Start on either board. Squares will glow until both cover them."
+  }
+
   if boards.is_match() {
     return "Drop this tile off the board, and the rest will match."
   }

@@ -1,13 +1,13 @@
 .workshop {
   display: grid;
   grid-template-columns: minmax(0, 440px) 310px minmax(0, 440px);
-  gap: 20px 28px;
+  gap: 14px 28px;
   justify-content: center;
   align-items: start;
 }
 
-.bench { grid-area: 1 / 2; display: grid; gap: 10px; }
-h2 { margin: 0; font-size: 1.3rem; text-align: center; }
+.bench { grid-area: 2 / 2; display: grid; gap: 10px; }
+h2 { grid-column: 1 / -1; margin: 6px 0 0; font-size: 1.3rem; text-align: center; }
 .drawing { width: 200px; height: 160px; margin: auto; }
 .drawing:empty { border: 3px dashed var(--panel-edge); border-radius: 50px 50px 12px 12px; }
 

@@ -26,10 +26,10 @@ pub view Workshop() {
   }
 
   <main class="workshop">
+    <h2>"Lock a message for a friend"</h2>
     <ShapePicker side={:left} cells={edit @left_cells}/>
     <ShapePicker side={:right} cells={edit @right_cells}/>
-    <section class="bench">
-      <h2>"Lock a message for a friend"</h2>
+    <section class="bench" aria-label="Your chest">
       <div class="drawing">
         if @pair is some(pair) { <ChestDrawing pair={pair} is_open={false}/> }
       </div>
