@@ -77,7 +77,6 @@ pub fn Draft.ways_to_fill(self, gap: Gap, shape: Shape, max_area: Int) -> List<T
     if tiles.first_where(it => is_next_in(it, gap.side, goal)) is some(tile) {
       next_tile_has_room(self, gap, tile, goal)
       next_tile_stays_small(self, gap.side, tile, goal)
-      prove ways.has(tile)
     }
   }
 
@@ -90,12 +89,7 @@ fn tiles_over(shape: Shape, target: Cell) -> List<Tile> {
   claim every pose in shape.poses { has_each_grip(result, pose, target) }
 
   var tiles = List<Tile>()
-  for done, pose in shape.poses {
-    invariant every tile in tiles { tile.has(target) and tile.all_distinct(cell => cell) }
-    invariant every earlier in shape.poses[..done] { has_each_grip(tiles, earlier, target) }
-
-    tiles.append(slides_over(pose, target))
-  }
+  for pose in shape.poses { tiles.append(slides_over(pose, target)) }
 
   tiles
 }

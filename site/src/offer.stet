@@ -22,6 +22,7 @@ pub fn find_offer(pair: Pair, full_steps: Int = quick_steps) -> Offer? {
 
   var steps = full_steps
   for area in 1..=max_area {
+    // Every smaller area has been ruled out.
     invariant pair.needs_at_least(area)
 
     if not is_whole_tiles(pair, area) { continue }

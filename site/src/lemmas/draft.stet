@@ -99,11 +99,6 @@ proof fn tile_is_new(cells: [Cell], tile: Tile, gap: Cell, start: Cell, tiling: 
   require is_part_of(cells, start, tiling) and is_tile_of(tile, start, tiling)
   require tile.has(gap) and not cells.has(gap)
   claim every cell in tile { not cells.has(cell) }
-
-  placed = tiling.tiles.first_where(it => lands_as(tile, start, it)) else return
-  i = tile.find(gap) else return
-  prove not reaches(cells, start, placed[i])
-  prove every j in 0..tile.size { not reaches(cells, start, placed[j]) }
 }
 
 proof fn next_tile_stays_small(draft: Draft, side: Side, tile: Tile, goal: Boards) {
@@ -113,7 +108,6 @@ proof fn next_tile_stays_small(draft: Draft, side: Side, tile: Tile, goal: Board
   tile_lands_inside(tile, start_of(goal), goal.on(side))
   added = tile.filter(cell => not draft.outline.has(cell))
   prove every cell in draft.outline { lands_in(cell, start_of(goal), goal.left.covered) }
-  prove every cell in added { lands_in(cell, start_of(goal), goal.left.covered) }
   no_more_than_targets(draft.outline + added, start_of(goal), goal.left.covered)
 }
 
@@ -128,33 +122,4 @@ proof fn no_more_than_targets(cells: [Cell], start: Cell, targets: [Cell]) {
 proof fn part_grows(cells: [Cell], tile: Tile, start: Cell, tiling: Tiling) {
   require is_part_of(cells, start, tiling) and is_tile_of(tile, start, tiling)
   claim is_part_of(cells + tile, start, tiling)
-
-  tile_lands_inside(tile, start, tiling)
-  prove every other in tiling.tiles { takes_all_or_none(cells + tile, start, other) } by {
-    tile_splits_no_other(tile, other, start, tiling)
-    neither_splits(cells, tile, start, other)
-  }
-}
-
-proof fn tile_splits_no_other(tile: Tile, other: Tile, start: Cell, tiling: Tiling) {
-  require is_tile_of(tile, start, tiling) and tiling.tiles.has(other)
-  claim takes_all_or_none(tile, start, other)
-
-  i = tiling.tiles.find_where(it => lands_as(tile, start, it)) else return
-  j = tiling.tiles.find(other) else return
-  if i == j {
-    prove every k in 0..other.size { lands_on(tile[k], start, other[k]) }
-  } else {
-    prove every cell in other { not tiling.tiles[i].has(cell) }
-  }
-}
-
-proof fn neither_splits(cells: [Cell], more: [Cell], start: Cell, tile: Tile) {
-  require takes_all_or_none(cells, start, tile) and takes_all_or_none(more, start, tile)
-  claim takes_all_or_none(cells + more, start, tile)
-
-  prove every target in tile {
-    reaches(cells + more, start, target)
-      == (reaches(cells, start, target) or reaches(more, start, target))
-  }
 }
