@@ -15,7 +15,7 @@ pub view Lock(edit game: Game, side: Side) {
       if @game.boards.tile_count() == 0 and not @game.is_aiming {
         <div class="invitation">
           <TileIcon tile={@game.hand(side).cells}/>
-          "Press anywhere to add a {name_of(@tiling.shape)}"
+          "Press anywhere to add a {name_of(@tiling.shape)} tile"
         </div>
       }
     </div>

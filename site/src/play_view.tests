@@ -1,6 +1,7 @@
 import test_tabs { css }
 import ./cell { from_sketch }
-import ./playing { drawn, is_chest_open, keys, open_page, open_first_chest, status_of }
+import ./paths { body_path, border_path }
+import ./playing { point, drawn, is_chest_open, keys, open_page, open_first_chest, status_of }
 
 with test_tabs
 
@@ -8,7 +9,7 @@ test "the message stays hidden until both boards cover the same squares" {
   tab = open_page("/")
   expect not is_chest_open(tab)
     and status_of(tab) == "Start on either board. Squares will glow until both cover them."
-  expect tab.is_visible("Press anywhere to add a Stick")
+  expect tab.is_visible("Press anywhere to add a Stick tile")
   keys(tab, :left, "enter")
   expect tab.count(css(".invitation")) == 0
   expect status_of(tab) == "Still to cover: 3 squares on the right."
@@ -43,4 +44,35 @@ test "Clear empties both boards, and can be undone" {
   expect tab.count(css(".placed")) == 0 and not is_chest_open(tab)
   tab.click("Undo")
   expect drawn(tab, ".side-right .placed .stud") == from_sketch("////...###/...###")
+}
+
+test "each keyhole is its own lock's shape, and a match is outlined where it lies" {
+  tab = open_page("/")
+  expect tab.attribute(css(".side-left .keyhole"), "d") == body_path(from_sketch("###"))
+  expect tab.attribute(css(".side-right .keyhole"), "d") == body_path(from_sketch("##/#"))
+  open_first_chest(tab)
+  outline = from_sketch("////...###/...###")
+  expect tab.attribute(css(".side-left .outline"), "d") == border_path(outline)
+}
+
+test "a tile with no room is grayed, and pressing says why" {
+  tab = open_page("/")
+  keys(tab, :left, "left left enter left left")
+  expect tab.count(css(".preview.blocked")) == 1
+  keys(tab, :left, "enter")
+  expect status_of(tab).starts_with("There's no room") and tab.count(css(".placed")) == 1
+  keys(tab, :left, "r enter")
+  expect status_of(tab) == "Still to cover: 6 squares on the right."
+}
+
+test "lifting a spare tile opens the chest only once it's dropped off the board" {
+  tab = open_page("/")
+  open_first_chest(tab)
+  keys(tab, :left, "enter")
+  point(tab, :left, 4, 6)
+  tab.pointer_down()
+  point(tab, :left, 11, 6)
+  expect not is_chest_open(tab) and status_of(tab).starts_with("Drop this tile off the board")
+  tab.pointer_up()
+  expect is_chest_open(tab)
 }

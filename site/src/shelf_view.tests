@@ -1,5 +1,6 @@
 import test_tabs { css, open_tab, wait }
-import ./playing { keys, open_page }
+import ./cell { from_sketch }
+import ./playing { drawn, keys, open_page }
 
 with test_tabs
 
@@ -22,4 +23,10 @@ test "each chest has its own locks and boards, and Back returns to the last" {
 
 test "an address with no chest says so" {
   expect open_page("/#13").is_visible("There's no chest at this link")
+}
+
+test "the shelf draws each chest's two tiles" {
+  tab = open_page("/")
+  expect drawn(tab, "#chest-8 .side-left .stud") == from_sketch("##/#")
+  expect drawn(tab, "#chest-8 .side-right .stud") == from_sketch(".#/###/.#")
 }
