@@ -1,6 +1,6 @@
-import ./cell { Cell, shifted, tidied }
+import ./cell { from_sketch }
 import ./pictures { pair_of }
-import ./shape { Shape }
+import ./polyominoes { can_cut, outlines_up_to, turns_and_flips }
 import ./toy { Toy }
 
 fn verdict(left: Toy, right: Toy) -> (Int, Bool)? {
@@ -31,39 +31,15 @@ test "a longer search can prove what a quick one couldn't" {
 
 // The model works the other way round from the search. It lists every outline, and then tries to
 // cut each one into tiles.
-fn outlines_up_to(area: Int) -> List<List<Cell>> {
-  var outlines = Set<List<Cell>>(), next = 0
-  outlines.add([Cell { y: 0, x: 0 }])
-  while outlines.key_at(next).size < area {
-    outline = copy outlines.key_at(next)
-    next += 1
-    for (y, x) in [(0, 1), (1, 0), (0, -1), (-1, 0)] {
-      for cell in shifted(outline, Cell { y, x }) {
-        if not outline.has(cell) { outlines.add(tidied(outline + [cell])) }
-      }
-    }
-  }
-
-  outlines.into_list()
-}
-
-fn can_cut(outline: [Cell], shape: Shape) -> Bool {
-  first = outline.first() else return true
-  shape.poses.any(pose => {
-    tile = shifted(pose, first.minus(pose[0]))
-    tile.all(cell => outline.has(cell)) and can_cut(outline.filter(it => not tile.has(it)), shape)
-  })
-}
-
 test "up to eight squares, the search agrees with trying every outline" {
   set_time_limit(2m)
   outlines = outlines_up_to(8)
   toys = Toy.all.filter(toy => toy.shape().size <= 4)
   for left in toys {
     for right in toys {
-      pair = pair_of(left, right)
+      locks = [left, right].map(toy => turns_and_flips(from_sketch(toy.sketch)))
       (area, is_proven) = verdict(left, right) else panic("all of these have matches")
-      smallest = outlines.first_where(it => can_cut(it, pair.left) and can_cut(it, pair.right))
+      smallest = outlines.first_where(it => locks.all(poses => can_cut(it, poses)))
       expect is_proven
       expect if smallest is some(outline) { area == outline.size } else { area > 8 }
     }

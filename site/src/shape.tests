@@ -1,4 +1,5 @@
 import ./cell { shifted }
+import ./polyominoes { drawable_tiles, outlines_up_to, slid, turns_and_flips }
 import ./toy { Toy, name_of }
 
 fn turned(pose: [Cell]) -> Pose { tidied(pose.map(cell => cell.turned())) }
@@ -36,5 +37,38 @@ test "a lock accepts its own shape anywhere, and no other" (toy: Toy, x: i8, y: 
   for pose in toy.shape().poses {
     tile = shifted(pose, Cell { y, x })
     expect Toy.all.filter(lock => lock.shape().accepts(tile)) == [toy]
+  }
+}
+
+test "a drawn tile's poses are its turns and flips, however and wherever it's drawn" {
+  for tile in drawable_tiles() {
+    poses = turns_and_flips(tile)
+    for pose in poses {
+      shape = Shape(slid(pose, -3, 2).reversed() + [slid(pose, -3, 2)[0]])
+      expect shape.poses == poses and shape.size == tile.size
+      expect Shape.parse(shape.sketch()) == shape
+    }
+  }
+}
+
+test "a drawn lock accepts its own turns and flips, and no other outline of up to six squares" {
+  outlines = outlines_up_to(6)
+  for tile in drawable_tiles() {
+    lock = Shape(tile)
+    expect outlines.filter(it => lock.accepts(slid(it, 4, 1))).sorted() == turns_and_flips(tile)
+  }
+}
+
+test "a drawing is a shape just if it's two to six squares in one piece" {
+  outlines = Set.of(outlines_up_to(6))
+  for bits in 0..1 << 12 {
+    cells = List
+      .filled_by(12, i => Cell { y: i / 4, x: i % 4 })
+      .filter(cell => ((bits >> (cell.y * 4 + cell.x)) & 1) == 1)
+    if cells.size >= 2 and outlines.has(tidied(cells)) {
+      expect Shape(cells) succeeds
+    } else {
+      expect Shape(cells) fails
+    }
   }
 }
