@@ -1,5 +1,6 @@
 // The squares of a grid, and the ways to move a group of them.
 import json { Json }
+import ./motion { Facing, Motion, is_in_reading_order, slide }
 
 // The row comes first, so that cells sort in reading order.
 pub data Cell { y: Int, x: Int }
@@ -29,13 +30,30 @@ pub const symmetries: List<Symmetry> = List.filled_by(8, i => Symmetry {
   has_quarter_turn: i % 2 == 1,
 })
 
+pub spec fn Symmetry.motion(self) -> Motion {
+  facing = Facing {
+    swaps_axes: @has_quarter_turn,
+    mirrors_y: @has_half_turn != (@is_flipped and @has_quarter_turn),
+    mirrors_x: @has_half_turn != (@is_flipped or @has_quarter_turn),
+  }
+
+  Motion { facing, down: 0, across: 0 }
+}
+
+pub proof fn symmetries_are_complete(facing: Facing) {
+  claim any symmetry in symmetries { symmetry.motion().facing == facing }
+}
+
 pub fn Symmetry.apply(self, cells: [Cell]) -> List<Cell> {
   claim is_one_for_one(cells, result)
+  claim @motion().lays(cells, result)
 
   cells.map(cell => @move(cell)).sorted()
 }
 
 fn Symmetry.move(self, cell: Cell) -> Cell {
+  claim @motion().takes(cell, result)
+
   flipped = if @is_flipped { cell.flipped() } else { cell }
   turned = if @has_quarter_turn { flipped.turned() } else { flipped }
   if @has_half_turn { turned.turned().turned() } else { turned }
@@ -68,6 +86,8 @@ pub fn shifted(cells: [Cell], step: Cell) -> List<Cell> { cells.map(cell => cell
 // The same cells in reading order, pushed into the top left corner.
 pub fn tidied(cells: [Cell]) -> List<Cell> {
   claim is_one_for_one(cells, result)
+  claim slide(-bounds(cells).corner.y, -bounds(cells).corner.x).lays(cells, result)
+  claim if cells.all_distinct(cell => cell) { is_in_reading_order(result) }
 
   corner = bounds(cells).corner
   cells.map(cell => cell.minus(corner)).sorted()
