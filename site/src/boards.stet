@@ -2,7 +2,7 @@
 import json { Json }
 import ./cell { Cell, bounds, shifted }
 import ./shape { Shape, Tile }
-import ./tiling { Tiling, board_size }
+import ./tiling { Tiling, all_fit, board_size }
 
 pub table Side | label: Str {
   left         | "Left"
@@ -29,6 +29,9 @@ Layout is Json
 // Leaves out any tile that doesn't fit.
 pub fn Boards.new(pair: Pair, layout: Layout = Layout {}) -> Boards {
   claim result.pair() == pair
+  claim if all_fit(pair.left, layout.left) and all_fit(pair.right, layout.right) {
+    result.layout() == layout
+  }
 
   Boards {
     left: Tiling(pair.left, tiles: layout.left),

@@ -30,19 +30,41 @@ pub type Tiling {
   claim @covered.all_distinct(cell => cell)
   claim @covered.size == @tiles.size * @shape.size
 
+// Whether all of the tiles can lie on one board together.
+pub spec fn all_fit(shape: Shape, tiles: [Tile]) -> Bool {
+  (every tile in tiles {
+    is_copy(shape, tile) and every cell in tile { is_on_board(cell) }
+  })
+    and every i in 0..tiles.size {
+      every j in 0..i {
+        every cell in tiles[i] { not tiles[j].has(cell) }
+      }
+    }
+}
+
 // Lays the tiles in order, and leaves out any that don't fit.
 pub fn Tiling.new(shape: Shape, tiles: [Tile] = []) -> Tiling {
   claim result.shape == shape
   claim every tile in result.tiles { tiles.has(tile) }
+  claim if all_fit(shape, tiles) { result.tiles == tiles }
 
   var tiling = Tiling { shape, tiles: [], covered: [] }
-  for tile in tiles { tiling.place(tile) }
+  for done, tile in tiles {
+    invariant if all_fit(shape, tiles) { tiling.tiles == tiles[..done] }
+
+    tiling.place(tile)
+  }
+
   tiling
 }
 
 pub fn Tiling.covers(self, cell: Cell) -> Bool { @covered.has(cell) }
 
-pub fn Tiling.tile_at(self, cell: Cell) -> Tile? { @tiles.first_where(tile => tile.has(cell)) }
+pub fn Tiling.tile_at(self, cell: Cell) -> Tile? {
+  claim if result is some(tile) { @tiles.has(tile) and tile.has(cell) } else { not @covers(cell) }
+
+  @tiles.first_where(tile => tile.has(cell))
+}
 
 pub fn Tiling.fits(self, tile: [Cell]) -> Bool {
   tile.all(cell => is_on_board(cell) and not @covers(cell)) and @shape.accepts(tile)
@@ -61,5 +83,15 @@ pub fn Tiling.place(edit self, tile: Tile) -> ignorable Bool {
 }
 
 pub fn Tiling.remove(edit self, tile: Tile) {
+  claim @tiles == (old @tiles).filter(other => other != tile)
+  claim @shape == old @shape
+
+  // The tile's squares are freed, and no others.
+  claim if (old @tiles).has(tile) {
+    every cell: Cell {
+      @covered.has(cell) == ((old @covered).has(cell) and not tile.has(cell))
+    }
+  }
+
   self = Tiling(@shape, tiles: @tiles.filter(other => other != tile))
 }
