@@ -1,4 +1,7 @@
+import ./boards { Layout, Pair }
+import ./cell { from_sketch }
 import ./pictures { sticks_and_corners, tiles_of }
+import ./shape { Shape }
 
 fn with_sticks(picture: Str) -> Game { Game(sticks_and_corners(picture, "")) }
 
@@ -83,4 +86,74 @@ test "Undo in the middle of a drag doesn't bring the carried tile back" {
   game.undo()
   game.release()
   expect game.boards.tile_count() == 0
+}
+
+test "taking back a tile in the middle leaves the ones before and after it, and the other board" {
+  var game = Game(sticks_and_corners("aaa/bbb/ccc", "aab/abb"))
+  click(edit game, 1, 1)
+  expect game.boards == sticks_and_corners("aaa//ccc", "aab/abb")
+}
+
+// A few cells about the top left corner, so that tiles meet, and some are off the board.
+type Near = Int where -1 <= it <= 4
+
+type Step =
+  | click(Side, Near, Near)
+  | drag(Side, from: (Near, Near), to: (Near, Near))
+  | point(Side, Near, Near)
+  | press
+  | release
+  | leave(Side)
+  | cancel
+  | turn
+  | flip
+  | clear
+  | undo
+  | redo
+
+fn take_step(edit game: Game, step: Step) {
+  match step {
+    :click(side, x, y) => take_step(edit game, :drag(side, from: (x, y), to: (x, y)))
+    :drag(side, from, to) => {
+      game.point_at(Spot { side, cell: Cell { y: from.1, x: from.0 } })
+      game.press()
+      game.point_at(Spot { side, cell: Cell { y: to.1, x: to.0 } })
+      game.release()
+    }
+    :point(side, x, y) => game.point_at(Spot { side, cell: Cell { y, x } })
+    :press => game.press()
+    :release => game.release()
+    :leave(side) => game.leave(side)
+    :cancel => game.cancel()
+    :turn => game.hand(game.aim.side).turn()
+    :flip => game.hand(game.aim.side).flip()
+    :clear => game.clear()
+    :undo => game.undo()
+    :redo => game.redo()
+  }
+}
+
+test "Undo and Redo walk along a plain list of all that the boards have been" (steps: List<Step>) {
+  pair = Pair { left: Shape(from_sketch("##/#")), right: Shape(from_sketch("###/.###")) }
+  layout = Layout { left: tiles_of("aab/abb"), right: tiles_of("aaa/.aaa") }
+  var game = Game(Boards(pair, layout: layout))
+  var timeline: List<Boards> = [copy game.boards], now = 0
+  for step in steps + List.filled(steps.size, Step.undo) + List.filled(steps.size, Step.redo) {
+    take_step(edit game, step)
+    match step {
+      :undo => now = max(now - 1, 0)
+      :redo => now = min(now + 1, timeline.size - 1)
+      else => if game.boards != timeline[now] {
+        now += 1
+        timeline.truncate(now)
+        timeline.push(copy game.boards)
+      }
+    }
+
+    expect game.boards == timeline[now] and game.boards.pair() == pair
+    expect (game.can_undo(), game.can_redo()) == (now > 0, now < timeline.size - 1)
+    if game.preview() is some(tile) {
+      expect tile.has(game.aim.cell) and pair.on(game.aim.side).accepts(tile)
+    }
+  }
 }

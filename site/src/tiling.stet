@@ -84,6 +84,7 @@ pub fn Tiling.place(edit self, tile: Tile) -> ignorable Bool {
 
 pub fn Tiling.remove(edit self, tile: Tile) {
   claim @tiles == (old @tiles).filter(other => other != tile)
+  claim if (old @tiles).has(tile) { @tiles.size == (old @tiles).size - 1 }
   claim @shape == old @shape
 
   // The tile's squares are freed, and no others.
@@ -93,5 +94,7 @@ pub fn Tiling.remove(edit self, tile: Tile) {
     }
   }
 
+  prove every other in @tiles { other.size > 0 and other.has(other[0]) }
+  prove @tiles.all_distinct(other => other)
   self = Tiling(@shape, tiles: @tiles.filter(other => other != tile))
 }
