@@ -1,11 +1,23 @@
 // Helpers that play the page, and read its drawings back.
+import json
 import test_tabs { BrowserTab, css, open_tab, wait }
 import ./boards { Side }
 import ./cell { Cell }
+import ./progress { Progress }
 
 // Opens the page, and waits for its searches.
 pub fn open_page(address: Str, browser: Str = "tab") -> BrowserTab {
   tab = open_tab(address, browser: browser)
+  wait(1s)
+  tab
+}
+
+// Opens a chest that has been played before.
+pub fn open_with_save(id: Str, progress: Progress) -> BrowserTab {
+  tab = open_page("/#workshop")
+  tab.store(:local, "progress", "\{\"{id}\": {json.encode(progress)}}")
+  tab.reload()
+  tab.visit("/#{id}")
   wait(1s)
   tab
 }

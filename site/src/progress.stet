@@ -6,6 +6,8 @@ import ./boards { Boards, Layout, Pair }
 pub data Progress { latest: Layout = Layout {}, best: Layout = Layout {} }
 Progress is Json
 
+pub fn Progress.latest_boards(self, pair: Pair) -> Boards { Boards(pair, layout: @latest) }
+
 pub fn Progress.best_match(self, pair: Pair) -> Boards? {
   claim if result is some(boards) { boards.has_one_outline() and boards.pair() == pair }
 
@@ -14,8 +16,45 @@ pub fn Progress.best_match(self, pair: Pair) -> Boards? {
 }
 
 pub fn Progress.record(edit self, boards: Boards) {
+  spec before = (old self).best_match(boards.pair())
+  spec is_new_best = boards.has_one_outline()
+    and if before is some(best) { boards.area() < best.area() }
+  claim @best == if is_new_best { boards.layout() } else { old @best }
+
+  // Every tile comes back when the save is read.
+  claim @latest_boards(boards.pair()).layout() == boards.layout()
+
+  // A best match is never lost or replaced by a larger one, and no smaller one is passed over.
+  claim if before is some(best) and @best_match(boards.pair()) returns after {
+    after is some(kept) and kept.area() <= best.area()
+  }
+
+  claim if boards.has_one_outline() and @best_match(boards.pair()) returns after {
+    after is some(kept) and kept.area() <= boards.area()
+  }
+
   @latest = boards.layout()
   if not boards.is_match() { return }
   if @best_match(boards.pair()) is some(best) and best.area() <= boards.area() { return }
   @best = boards.layout()
+}
+
+pub fn Progress.after(self, boards: Boards) -> Progress {
+  var progress = self
+  progress.record(boards)
+  progress
+}
+
+// Every chest's progress is saved together, by the chest's id.
+pub fn progress_of(chests: Map<Text, Progress>, id: Str) -> Progress {
+  chests.get(id) else Progress {}
+}
+
+pub fn record_for(edit chests: Map<Text, Progress>, id: Str, boards: Boards) {
+  claim progress_of(chests, id) == progress_of(old chests, id).after(boards)
+  claim every other: Text {
+    if other != id { chests.get(other) == (old chests).get(other) }
+  }
+
+  chests[id] = progress_of(chests, id).after(boards)
 }

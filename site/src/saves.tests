@@ -1,9 +1,8 @@
-import json
-import test_tabs { css, wait }
+import test_tabs { BrowserTab, css, wait }
 import ./boards { Layout }
-import ./cell { Cell }
+import ./cell { Cell, from_sketch }
 import ./pictures { tiles_of }
-import ./playing { is_chest_open, keys, open_first_chest, open_page }
+import ./playing { drawn, is_chest_open, keys, open_first_chest, open_page, open_with_save }
 
 with test_tabs
 
@@ -26,11 +25,7 @@ test "saved tiles that overlap, or lie far off the board, don't open the chest" 
     right: tiles_of("aa/a") + tiles_of(".aa/..a") + tiles_of("a/aa"),
   }
 
-  tab = open_page("/")
-  progress = json.encode(Progress { latest: layout, best: layout })
-  tab.store(:local, "progress", "\{\"1\": {progress}}")
-  tab.reload()
-  wait(1s)
+  tab = open_with_save("1", Progress { latest: layout, best: layout })
   expect tab.texts(css(".tally")) == ["2 tiles", "1 tile"] and not is_chest_open(tab)
 }
 
@@ -39,4 +34,68 @@ test "the chest still opens when nothing can be saved" {
   tab.set_storage_full(true)
   open_first_chest(tab)
   expect is_chest_open(tab)
+}
+
+fn your_best(tab: BrowserTab) -> List<Text> { tab.texts(css(".your-best")) }
+
+test "the best match outlasts a larger one, Clear, another chest and a reload" {
+  tab = open_page("/")
+  open_first_chest(tab)
+  open_first_chest(tab)
+  tab.click("Clear")
+  tab.click("Chest 2, Block and Boot")
+  keys(tab, :left, "enter")
+  expect your_best(tab).is_empty()
+  tab.back()
+  tab.reload()
+  wait(1s)
+  expect your_best(tab) == ["Your best: 6 squares"] and tab.count(css(".placed")) == 0
+  tab.click("Put it back")
+  expect drawn(tab, ".side-right .placed .stud") == from_sketch("////...###/...###")
+}
+
+test "a match that's undone at once is still the best" {
+  tab = open_page("/")
+  open_first_chest(tab)
+  for _ in 0..4 { tab.click("Undo") }
+  tab.reload()
+  wait(1s)
+  expect your_best(tab) == ["Your best: 6 squares"] and tab.count(css(".placed")) == 0
+}
+
+test "a tab that hasn't heard of another's best match doesn't save over it" {
+  tab = open_page("/")
+  open_first_chest(tab)
+  theirs = tab.stored(:local, "progress")
+  late = open_page("/#{each("1", "2")}", browser: "phone")
+  late.store(:local, "progress", theirs, is_heard: false)
+  keys(late, :left, "enter")
+  late.visit("/#1")
+  late.reload()
+  wait(1s)
+  expect your_best(late) == ["Your best: 6 squares"]
+}
+
+test "a saved match becomes the best again if that part of the save is damaged" {
+  latest = Layout { left: tiles_of("aaa/bbb"), right: tiles_of("aab/abb") }
+  tab = open_with_save("1", Progress { latest })
+  expect is_chest_open(tab) and your_best(tab) == ["Your best: 6 squares"]
+}
+
+test "a saved best that isn't a match wins nothing" {
+  best = Layout { left: tiles_of("aaa"), right: tiles_of("aaa") }
+  tab = open_with_save("1", Progress { best })
+  expect your_best(tab).is_empty() and tab.count(css(".earned, .shelf .rosette")) == 0
+}
+
+test "a match that was made while storage was full is saved once there's room" {
+  tab = open_page("/")
+  tab.set_storage_full(true)
+  open_first_chest(tab)
+  tab.click("Clear")
+  tab.set_storage_full(false)
+  keys(tab, :left, "enter")
+  tab.reload()
+  wait(1s)
+  expect your_best(tab) == ["Your best: 6 squares"]
 }
