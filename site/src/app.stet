@@ -6,8 +6,12 @@ import ./help_view { Help }
 import ./locksmith
 import ./play_view { Play }
 import ./route { route_for }
+import ./saves
 import ./shelf_view { Shelf }
 import ./workshop_view { Workshop }
+
+// Nothing can write over a player's progress without going through the rules in progress.stet.
+claim never uses Storage.set except [saves.record]
 
 const config = site.Config { base: "./" }
 
