@@ -15,6 +15,10 @@ pub type Offer { pub readonly best: Boards, pub readonly is_proven_smallest: Boo
   claim @best.has_one_outline()
   claim if @is_proven_smallest { @best.pair().needs_at_least(@best.area()) }
 
+pub fn Offer.is_as_good_as(self, other: Offer) -> Bool {
+  @best.area() <= other.best.area() and (@is_proven_smallest or not other.is_proven_smallest)
+}
+
 // Tries each area in turn, from the smallest. Once one can't be ruled out, it only makes narrow
 // searches, and what it finds is merely the best known.
 pub fn find_offer(pair: Pair, full_steps: Int = quick_steps) -> Offer? {

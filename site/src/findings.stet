@@ -1,0 +1,42 @@
+// What the search has found so far for each pair. Searches overlap, and may end in any order.
+import ./boards { Pair }
+import ./offer { Offer }
+
+pub type Finding = pending | found(Offer) | nothing
+
+pub type Findings { offers: Map<Pair, Offer>, jammed: Set<Pair> }
+  // No pair is offered on the strength of another pair's match.
+  claim every pair, offer in @offers { offer.best.pair() == pair }
+  // An offer is never withdrawn, and never gets larger or loses its proof.
+  claim every method {
+    every pair, before in old @offers {
+      @offers.get(pair) is some(now) and is_no_worse(now, before)
+    }
+  }
+
+spec fn is_no_worse(now: Offer, before: Offer) -> Bool {
+  now.best.area() <= before.best.area() and if before.is_proven_smallest { now.is_proven_smallest }
+}
+
+pub fn Findings.new() -> Findings { Findings { offers: Map(), jammed: Set() } }
+
+pub fn Findings.about(self, pair: Pair) -> Finding {
+  claim if result is :found(offer) {
+    offer.best.pair() == pair and @offers.get(pair) == offer
+  } else {
+    not @offers.has(pair)
+  }
+
+  if @offers.get(pair) is some(offer) { return :found(offer) }
+  if @jammed.has(pair) { :nothing } else { :pending }
+}
+
+pub fn Findings.add_offer(edit self, offer: Offer) {
+  claim @offers.get(offer.best.pair()) is some(now) and is_no_worse(now, offer)
+
+  pair = offer.best.pair()
+  if @offers.get(pair) is some(known) and known.is_as_good_as(offer) { return }
+  @offers[pair] = offer
+}
+
+pub fn Findings.add_jammed(edit self, pair: Pair) { @jammed.add(pair) }
