@@ -15,6 +15,8 @@ claim never uses Storage.set except [saves.record]
 
 const config = site.Config { base: "./" }
 
+with locksmith.Effort = locksmith.UsualEffort {}
+
 live route = route_for(router.fragment())
 
 view Page() {

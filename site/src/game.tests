@@ -1,7 +1,5 @@
-import ./boards { Layout, Pair }
-import ./cell { from_sketch }
-import ./pictures { sticks_and_corners, tiles_of }
-import ./shape { Shape }
+import ./boards { Layout }
+import ./pictures { pair_from, sticks_and_corners, tiles_of }
 
 fn with_sticks(picture: Str) -> Game { Game(sticks_and_corners(picture, "")) }
 
@@ -134,7 +132,7 @@ fn take_step(edit game: Game, step: Step) {
 }
 
 test "Undo and Redo walk along a plain list of all that the boards have been" (steps: List<Step>) {
-  pair = Pair { left: Shape(from_sketch("##/#")), right: Shape(from_sketch("###/.###")) }
+  pair = pair_from("##/#", "###/.###")
   layout = Layout { left: tiles_of("aab/abb"), right: tiles_of("aaa/.aaa") }
   var game = Game(Boards(pair, layout: layout))
   var timeline: List<Boards> = [copy game.boards], now = 0

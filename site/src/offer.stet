@@ -6,8 +6,8 @@ import ./search { Outcome, Search }
 pub const max_area = 60
 
 // Work is counted in steps and not in seconds, so a friend's device finds the same match.
-const quick_steps = 12_000
-const patient_steps = 400_000
+pub const quick_steps = 12_000
+pub const patient_steps = 400_000
 const narrow_steps = 100_000
 const narrow_steps_per_try = 20_000
 
@@ -41,10 +41,10 @@ pub fn find_offer(pair: Pair, full_steps: Int = quick_steps) -> Offer? {
 }
 
 // Searches for much longer, which may find a smaller match or prove this one the smallest.
-pub fn Offer.improved(self) -> Offer {
+pub fn Offer.improved(self, full_steps: Int = patient_steps) -> Offer {
   claim result.best.pair() == @best.pair() and result.best.area() <= @best.area()
 
-  again = find_offer(@best.pair(), full_steps: patient_steps) else return self
+  again = find_offer(@best.pair(), full_steps: full_steps) else return self
   if again.best.area() <= @best.area() { again } else { self }
 }
 

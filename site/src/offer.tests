@@ -1,5 +1,5 @@
 import ./cell { from_sketch }
-import ./pictures { pair_of }
+import ./pictures { pair_from, pair_of }
 import ./polyominoes { can_cut, outlines_up_to, turns_and_flips }
 import ./toy { Toy }
 
@@ -27,6 +27,19 @@ test "a longer search can prove what a quick one couldn't" {
   expect offer.best.area() == 30 and not offer.is_proven_smallest
   improved = offer.improved()
   expect improved.best.area() == 30 and improved.is_proven_smallest
+}
+
+test "a longer search that runs out of steps proves nothing" {
+  set_time_limit(2m)
+  offer = find_offer(pair_from("#####/.#...", "###./#.##")) else panic("they have a match")
+  improved = offer.improved()
+  expect improved.best.area() == 36 and not improved.is_proven_smallest
+}
+
+test "a second search that does worse leaves the offer as it was" {
+  pair = pair_from("##../.###/...#", "##../.##./..##")
+  offer = find_offer(pair) else panic("they have a match")
+  expect offer.best.area() == 18 and offer.improved(full_steps: 0) == offer
 }
 
 // The model works the other way round from the search. It lists every outline, and then tries to

@@ -1,7 +1,7 @@
 // Helpers that let a test draw its tiles.
 import ./boards { Boards, Layout, Pair }
-import ./cell { Cell }
-import ./shape { Tile }
+import ./cell { Cell, from_sketch }
+import ./shape { Shape, Tile }
 import ./toy { Toy }
 
 // Reads a picture such as "aab/.cb", in which a slash ends a row and each letter is one tile.
@@ -17,6 +17,10 @@ pub fn tiles_of(picture: Str) -> List<Tile> {
 }
 
 pub fn pair_of(left: Toy, right: Toy) -> Pair { Pair { left: left.shape(), right: right.shape() } }
+
+pub fn pair_from(left: Str, right: Str) -> Pair {
+  Pair { left: Shape(from_sketch(left)), right: Shape(from_sketch(right)) }
+}
 
 // The left lock takes sticks, and the right one corners.
 pub fn sticks_and_corners(left: Str, right: Str) -> Boards {

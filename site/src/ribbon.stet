@@ -15,6 +15,10 @@ pub fn silver_limit(offer: Offer) -> Int { 2 * offer.best.area() }
 pub fn ribbon_for(boards: Boards, offer: Offer) -> Ribbon? {
   claim (result is not none) == boards.has_one_outline()
   claim if result is some(ribbon) { (ribbon == :gold) == (boards.area() == offer.best.area()) }
+  claim if result is some(ribbon) { (ribbon == :rainbow) == (boards.area() < offer.best.area()) }
+  claim if result is some(ribbon) {
+    (ribbon == :bronze) == (boards.area() > 2 * offer.best.area())
+  }
 
   // Nobody can beat a result that the page calls proven.
   claim if offer.is_proven_smallest and boards.pair() == offer.best.pair() {

@@ -1,5 +1,5 @@
 import ./offer { find_offer }
-import ./pictures { pair_of, sticks_and_corners }
+import ./pictures { pair_from, pair_of, sticks_and_corners }
 
 // Repeats the smallest match of sticks and corners, which has six squares.
 fn ribbon_for_copies(count: Int) -> Ribbon? {
@@ -14,8 +14,16 @@ expect ribbon_for_copies(1) == :gold
 expect ribbon_for_copies(2) == :silver
 expect ribbon_for_copies(3) == :bronze
 
-// No offer is known to be beatable, so this borrows one of 12 squares from another pair.
+// This borrows an offer of 12 squares from another pair.
 test "a match that's smaller than the page's earns the rainbow" {
   offer = find_offer(pair_of(:stick, :rod)) else panic("they have a match")
   expect ribbon_for(sticks_and_corners("aaa/bbb", "aab/abb"), offer) == :rainbow
+}
+
+test "the smallest match beats a hasty search of the same pair" {
+  pair = pair_from("##../.###/...#", "##../.##./..##")
+  hasty = find_offer(pair, full_steps: 0) else panic("they have a match")
+  usual = find_offer(pair) else panic("they have a match")
+  expect (hasty.best.area(), hasty.is_proven_smallest, usual.best.area()) == (24, false, 18)
+  expect ribbon_for(usual.best, hasty) == :rainbow and ribbon_for(hasty.best, usual) == :silver
 }

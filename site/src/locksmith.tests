@@ -1,0 +1,81 @@
+import test_tabs { BrowserTab, css, wait }
+import ./boards { Boards }
+import ./letter { Letter }
+import ./link { pack }
+import ./pictures { pair_from, pair_of }
+import ./playing { open_page, open_with_save, status_of }
+import ./progress { Progress }
+
+data LessEffort { longer: Int = patient_steps }
+
+LessEffort is Effort {
+  fn first_steps(self) -> Int { 0 }
+
+  fn longer_steps(self) -> Int { @longer }
+}
+
+fn link_to(pair: Pair) -> Text { pack(pair, Letter { from: "Ada", message: "Tea at four?" }) }
+
+// These tiles have a match of 18 squares, but a search with no full steps only finds one of 24.
+fn beatable() -> Pair { pair_from("##../.###/...#", "##../.##./..##") }
+
+fn match_of(pair: Pair, full_steps: Int = quick_steps) -> Boards {
+  (find_offer(pair, full_steps: full_steps) else panic("they have a match")).best
+}
+
+fn open_solved(latest: Boards, best: Boards) -> BrowserTab {
+  open_with_save(link_to(latest.pair()), Progress { latest: latest.layout(), best: best.layout() })
+}
+
+fn search_for_longer(tab: BrowserTab) {
+  tab.click("Search for a smaller one")
+  wait(1s)
+}
+
+test "beating the page's match earns the rainbow, until the page catches up"
+    with test_tabs, Effort = LessEffort {} {
+  smallest = match_of(beatable())
+  tab = open_solved(smallest, smallest)
+  expect tab.texts(css(".result")) == ["Our match: 24 squares, best known"]
+  expect status_of(tab) == "A match of 18 squares wins the rainbow ribbon! You beat our best."
+  expect tab.texts(css(".earned, .your-best")) == ["Rainbow under 24", "Your best: 18 squares"]
+  expect tab.count(css(".stage .ribbon-rainbow")) == 1
+
+  search_for_longer(tab)
+  expect tab.texts(css(".result")) == ["Our match: 18 squares, proven smallest"]
+  expect status_of(tab) == "A match of 18 squares wins the gold ribbon! None is smaller."
+  expect tab.texts(css(".earned")) == ["Gold 18 squares"] and tab.count(css(".ribbon-rainbow")) == 0
+}
+
+test "a gold match turns silver if a longer search finds a smaller one"
+    with test_tabs, Effort = LessEffort {} {
+  larger = match_of(beatable(), full_steps: 0)
+  tab = open_solved(larger, larger)
+  expect status_of(tab) == "A match of 24 squares wins the gold ribbon! We know of none smaller."
+  search_for_longer(tab)
+  expect status_of(tab) == "A match of 24 squares wins the silver ribbon! There's a smaller one."
+  expect tab.texts(css(".earned, .your-best")) == ["Silver up to 36", "Your best: 24 squares"]
+}
+
+test "a result that a longer search can't settle stays best known"
+    with test_tabs, Effort = LessEffort { longer: 10 } {
+  larger = match_of(beatable(), full_steps: 0)
+  tab = open_solved(larger, larger)
+  search_for_longer(tab)
+  expect tab.has_text(css(".prizes"), "A longer search couldn't settle it.")
+  expect tab.texts(css(".result")) == ["Our match: 24 squares, best known"]
+  expect tab.texts(css(".prizes li"))[0] == "Rainbow under 24"
+  expect status_of(tab) == "A match of 24 squares wins the gold ribbon! We know of none smaller."
+}
+
+// sent_links.tests takes it that the page searches with the default steps.
+test "the usual effort is the default one" with Effort = UsualEffort {} {
+  expect (Effort.first_steps(), Effort.longer_steps()) == (quick_steps, patient_steps)
+}
+
+test "the page gives a friend's link the usual steps" with test_tabs {
+  pair = pair_of(:tee, :bracket)
+  expect find_offer(pair, full_steps: quick_steps / 2)?.is_proven_smallest == false
+  tab = open_page("/#{link_to(pair)}")
+  expect tab.texts(css(".result")) == ["Our match: 40 squares, proven smallest"]
+}
