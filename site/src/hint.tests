@@ -35,6 +35,7 @@ test "Hint marks a stray tile until the boards change" with test_tabs {
   tab = open_page("/")
   keys(tab, :left, "enter up up up up enter")
   tab.click("Hint")
+  expect status_of(tab) == "Our match does without the marked tile on the left."
   expect tab.attribute(css(".side-left .hinted"), "d") == border_path(tiles_of("...aaa")[0])
   keys(tab, :left, "enter")
   expect tab.count(css(".hinted")) == 0

@@ -57,6 +57,13 @@ test "a gold match turns silver if a longer search finds a smaller one"
   expect tab.texts(css(".earned, .your-best")) == ["Silver up to 36", "Your best: 24 squares"]
 }
 
+test "the page doesn't say that it knows of none smaller than the player's own best"
+    with test_tabs, Effort = LessEffort {} {
+  tab = open_solved(match_of(beatable(), full_steps: 0), match_of(beatable()))
+  expect tab.texts(css(".your-best")) == ["Your best: 18 squares"]
+  expect status_of(tab) == "A match of 24 squares wins the gold ribbon! There's a smaller one."
+}
+
 test "a result that a longer search can't settle stays best known"
     with test_tabs, Effort = LessEffort { longer: 10 } {
   larger = match_of(beatable(), full_steps: 0)

@@ -15,6 +15,7 @@ import ./wording { status }
 
 pub view Play(chest: Chest, offer: Offer) {
   var game = Game(saves.latest(chest))
+  live best = saves.best(chest)
 
   task save {
     restart on @game.boards
@@ -35,11 +36,11 @@ pub view Play(chest: Chest, offer: Offer) {
     <div class="left"><Lock game={edit @game} side={:left}/></div>
     <div class="right"><Lock game={edit @game} side={:right}/></div>
     <div class="bar">
-      <p role="status">{status(@game, offer)}</p>
+      <p role="status">{status(@game, offer, @best)}</p>
       <Tools game={edit @game} chest={chest} offer={offer}/>
     </div>
     <div class="prize">
-      <Prizes offer={offer} best={saves.best(chest)} on.restore={@game.change_to(value)}/>
+      <Prizes offer={offer} best={@best} on.restore={@game.change_to(value)}/>
     </div>
   </main>
 }

@@ -9,7 +9,7 @@ import ./ribbon { Ribbon, ribbon_for, silver_limit }
 import ./ribbon_view { Rosette }
 import ./tile_view { Brick }
 import ./tiling { Tiling }
-import ./wording { squares }
+import ./wording { squares, standing }
 
 pub view Prizes(offer: Offer, best: Boards?, on.restore: Boards) {
   live earned = if best is some(boards) { ribbon_for(boards, offer) } else { none }
@@ -51,8 +51,7 @@ fn requirement(ribbon: Ribbon, offer: Offer) -> Text {
 
 pub view Result(offer: Offer) {
   <span class="result">
-    "Our match: " <b>{squares(offer.best.area())}</b>
-    if offer.is_proven_smallest { ", proven smallest" } else { ", best known" }
+    "Our match: " <b>{squares(offer.best.area())}</b> ", {standing(offer)}"
   </span>
 }
 

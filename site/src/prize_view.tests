@@ -1,6 +1,9 @@
 import test_tabs { css, wait }
 import ./cell { to_sketch }
-import ./playing { drawn, is_chest_open, open_first_chest, open_page, status_of }
+import ./offer { find_offer }
+import ./pictures { pair_of }
+import ./playing { drawn, is_chest_open, open_first_chest, open_page, open_with_save, status_of }
+import ./progress { Progress }
 
 with test_tabs
 
@@ -9,8 +12,9 @@ test "a larger match earns a lesser ribbon, and the best one is kept" {
   expect tab.texts(css(".prizes li")) == ["Gold 6 squares", "Silver up to 12", "Bronze any size"]
   expect tab.count(css(".earned, .shelf .rosette, .stage .rosette")) == 0
   for (area, ribbon) in [(6, "gold"), (12, "silver"), (18, "bronze")] {
+    outlook = if area == 6 { "None is smaller." } else { "There's a smaller one." }
     open_first_chest(tab)
-    expect status_of(tab).starts_with("A match of {area} squares wins the {ribbon} ribbon")
+    expect status_of(tab) == "A match of {area} squares wins the {ribbon} ribbon! {outlook}"
     expect tab.count(css(".stage .ribbon-{ribbon}")) == 1
   }
 
@@ -47,6 +51,15 @@ test "a result is labeled best known until a longer search has proved it" {
   wait(1s)
   expect tab.texts(css(".result")) == ["Our match: 30 squares, proven smallest"]
   expect tab.texts(css(".prizes li"))[0] == "Gold 30 squares"
+}
+
+test "a gold match is only called the smallest once that's proved" {
+  offer = find_offer(pair_of(:bracket, :stairs)) else panic("they have a match")
+  tab = open_with_save("12", Progress { latest: offer.best.layout() })
+  expect status_of(tab) == "A match of 30 squares wins the gold ribbon! We know of none smaller."
+  tab.click("Search for a smaller one")
+  wait(1s)
+  expect status_of(tab) == "A match of 30 squares wins the gold ribbon! None is smaller."
 }
 
 // These areas were checked with a separate program.

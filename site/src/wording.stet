@@ -1,16 +1,24 @@
 // The sentences that tell the player how things stand.
-import ./boards { Side }
+import ./boards { Boards, Side }
 import ./game { Game }
 import ./hint { Hint }
 import ./offer { Offer }
-import ./ribbon { Ribbon, ribbon_for }
+import ./ribbon { ribbon_for }
 
 pub fn squares(count: Int) -> Text { count.with_noun("square", "squares") }
 
-pub fn status(game: Game, offer: Offer) -> Text {
+// What the page calls its own result.
+pub fn standing(offer: Offer) -> Str {
+  claim result == "best known" or offer.best.pair().needs_at_least(offer.best.area())
+
+  if offer.is_proven_smallest { "proven smallest" } else { "best known" }
+}
+
+// `best` is the player's smallest match so far.
+pub fn status(game: Game, offer: Offer, best: Boards?) -> Text {
   boards = game.shown()
   if game.is_open() and ribbon_for(boards, offer) is some(ribbon) {
-    outlook = outlook_for(ribbon, offer.is_proven_smallest)
+    outlook = outlook_for(boards, offer, best)
     return "A match of {squares(boards.area())} wins the {ribbon.name} ribbon! {outlook}"
   }
 
@@ -40,9 +48,20 @@ fn explain(hint: Hint) -> Text {
   }
 }
 
-table outlook_for(ribbon: Ribbon, is_proven_smallest: Bool) -> Str {
-  :rainbow | _     => "You beat our best."
-  :gold    | true  => "None is smaller."
-  :gold    | false => "We know of none smaller."
-  _        | _     => "There's a smaller one."
+// Each of these sentences is a promise, and is only said when it's true.
+fn outlook_for(boards: Boards, offer: Offer, best: Boards?) -> Str {
+  spec area = boards.area()
+  spec knows_smaller = offer.best.area() < area or (best is some(mine) and mine.area() < area)
+  claim if result == "None is smaller." { offer.best.pair().needs_at_least(area) }
+  claim if result == "We know of none smaller." { not knows_smaller }
+  claim if result == "There's a smaller one." { knows_smaller }
+  claim (result == "You beat our best.") == (area < offer.best.area())
+
+  // There's no other sentence, so one that's reworded has to be claimed afresh.
+  claim result is "None is smaller." | "We know of none smaller." | "There's a smaller one." | "You beat our best."
+
+  if boards.area() < offer.best.area() { return "You beat our best." }
+  smallest = min(offer.best.area(), best?.area() else boards.area())
+  if smallest < boards.area() { return "There's a smaller one." }
+  if offer.is_proven_smallest { "None is smaller." } else { "We know of none smaller." }
 }
