@@ -8,6 +8,10 @@ import ./tiling { board_size }
 pub type Hint = add(Side, Tile) | stray(Side, Tile) | on_track
 
 pub fn hint_for(boards: Boards, goal: Boards) -> Hint {
+  claim if result is :add(side, tile) {
+    boards.on(side).fits(tile) and 2 * (boards.on(side).tiles.size + 1) <= goal.on(side).tiles.size
+  }
+
   plan = placements(goal.layout()).min_by(it => strays(boards, it).size)
     else panic("a match fits on the board")
   if strays(boards, plan).last() is some((side, tile)) { return :stray(side, tile) }
@@ -22,6 +26,10 @@ pub fn hint_for(boards: Boards, goal: Boards) -> Hint {
 
 // Every way to lay the tiles on the boards as a whole. The centered one is first, so it wins a tie.
 fn placements(layout: Layout) -> List<Layout> {
+  claim every it in result {
+    it.left.size == layout.left.size and it.right.size == layout.right.size
+  }
+
   var found: List<Layout> = [layout.centered()]
   for symmetry in symmetries {
     turned = layout.map(tile => symmetry.apply(tile))

@@ -1,8 +1,12 @@
 import test_tabs { css }
+import ./boards { Pair }
 import ./offer { find_offer }
 import ./paths { border_path }
 import ./pictures { pair_of, sticks_and_corners, tiles_of }
 import ./playing { keys, open_page, status_of }
+import ./polyominoes { drawable_tiles }
+import ./shape { Shape }
+import ./toy { Toy }
 
 fn hint(left: Str, right: Str) -> Hint {
   hint_for(sticks_and_corners(left, right), sticks_and_corners("aaa/bbb", "aab/abb"))
@@ -20,6 +24,19 @@ test "hints lay half of each side, and no more" {
   while hint_for(boards, offer.best) is :add(side, tile) { expect boards.on(side).place(tile) }
   expect (boards.left.tiles.size, boards.right.tiles.size) == (5, 3)
   expect hint_for(boards, offer.best) == :on_track
+}
+
+test "hints alone never open a chest, whatever tile was drawn" {
+  for drawing in drawable_tiles() {
+    offer = find_offer(Pair { left: Shape(drawing), right: Toy.corner.shape() })
+      else panic("they have a match")
+    var boards = Boards(offer.best.pair())
+    while hint_for(boards, offer.best) is :add(side, tile) {
+      expect boards.on(side).place(tile) and not boards.is_match()
+    }
+
+    expect Side.all.all(side => boards.on(side).tiles.size == offer.best.on(side).tiles.size / 2)
+  }
 }
 
 test "Hint adds tiles that Undo takes back, and then leaves the rest" with test_tabs {

@@ -1,5 +1,6 @@
 import test_tabs { BrowserTab, css, wait }
-import ./playing { open_first_chest, open_page }
+import ./cell { from_sketch }
+import ./playing { drawn, is_chest_open, keys, open_first_chest, open_page, status_of }
 
 with test_tabs
 
@@ -29,6 +30,23 @@ test "a message goes from the workshop to a friend's browser" {
   expect friend.texts(css(".tray h2")) == ["Stick", "Corner"]
   open_first_chest(friend)
   expect friend.texts(css(".letter p, .letter footer")) == ["Meet me at the swings", "from Sam"]
+}
+
+test "a friend opens a chest whose tile was drawn with six squares" {
+  tab = workshop_with("Stick", "Stick")
+  for column in [3, 4, 5] { _ = toggle_left(tab, 4, column) }
+  wait(1s)
+  expect tab.texts(css(".result")) == ["Our match: 6 squares, proven smallest"]
+
+  friend = open_page("/#{tab.value("The link").cut('#').1 else ""}", browser: "phone")
+  expect friend.texts(css(".tray h2")) == ["Doodle", "Stick"]
+  keys(friend, :left, "f enter")
+  expect drawn(friend, ".side-left .placed .stud") == from_sketch("////...###/..###")
+  keys(friend, :right, "enter")
+  expect not is_chest_open(friend)
+  keys(friend, :right, "down left enter")
+  expect friend.texts(css(".letter p")) == ["Meet me at the swings"]
+  expect status_of(friend) == "A match of 6 squares wins the gold ribbon! None is smaller."
 }
 
 test "there's no link while the search runs, or if it finds nothing" {
