@@ -15,38 +15,35 @@ pub fn Progress.best_match(self, pair: Pair) -> Boards? {
   if boards.is_match() { boards } else { none }
 }
 
-pub fn Progress.record(edit self, boards: Boards) {
-  spec before = (old self).best_match(boards.pair())
+// The progress once the boards have come to look like this.
+pub fn Progress.after(self, boards: Boards) -> Progress {
+  spec before = @best_match(boards.pair())
   spec is_new_best = boards.has_one_outline()
     and if before is some(best) { boards.area() < best.area() }
-  claim @best == if is_new_best { boards.layout() } else { old @best }
+  claim result.best == if is_new_best { boards.layout() } else { @best }
 
   // Every tile comes back when the save is read.
-  claim @latest_boards(boards.pair()).layout() == boards.layout()
+  claim result.latest_boards(boards.pair()).layout() == boards.layout()
 
   // A best match is never lost or replaced by a larger one, and no smaller one is passed over.
-  claim if before is some(best) and @best_match(boards.pair()) returns after {
-    after is some(kept) and kept.area() <= best.area()
+  claim if before is some(best) and result.best_match(boards.pair()) returns now {
+    now is some(kept) and kept.area() <= best.area()
   }
 
-  claim if boards.has_one_outline() and @best_match(boards.pair()) returns after {
-    after is some(kept) and kept.area() <= boards.area()
+  claim if boards.has_one_outline() and result.best_match(boards.pair()) returns now {
+    now is some(kept) and kept.area() <= boards.area()
   }
 
-  @latest = boards.layout()
-  if not boards.is_match() { return }
-  if @best_match(boards.pair()) is some(best) and best.area() <= boards.area() { return }
-  @best = boards.layout()
-}
-
-pub fn Progress.after(self, boards: Boards) -> Progress {
-  var progress = self
-  progress.record(boards)
-  progress
+  progress = Progress { latest: boards.layout(), best: @best }
+  if not boards.is_match() { return progress }
+  if @best_match(boards.pair()) is some(best) and best.area() <= boards.area() { return progress }
+  Progress { ..progress, best: boards.layout() }
 }
 
 // Every chest's progress is saved together, by the chest's id.
 pub fn progress_of(chests: Map<Text, Progress>, id: Str) -> Progress {
+  claim if chests.get(id) is some(progress) { result == progress }
+
   chests.get(id) else Progress {}
 }
 

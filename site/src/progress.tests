@@ -6,7 +6,7 @@ test "the best is the smallest match so far" {
   unfinished = sticks_and_corners("aaa", "")
   var progress = Progress {}, bests = List<Int?>()
   for boards in [unfinished, large, small, large, unfinished] {
-    progress.record(boards)
+    progress = progress.after(boards)
     bests.push(progress.best_match(small.pair())?.area())
   }
 

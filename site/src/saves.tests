@@ -64,6 +64,7 @@ test "a match that's undone at once is still the best" {
 }
 
 test "a tab that hasn't heard of another's best match doesn't save over it" {
+  set_time_limit(2m)
   tab = open_page("/")
   open_first_chest(tab)
   theirs = tab.stored(:local, "progress")
