@@ -110,6 +110,7 @@ pub fn Shape.accepts(self, tile: [Cell]) -> Bool {
 pub proof fn copies_are_turns_and_flips(shape: Shape, tile: Tile) {
   claim is_copy(shape, tile) == is_laid_copy(shape.first_pose(), tile)
 
+  // This is just the claim on Shape, applied to one tile.
   poses_settle(shape.poses, shape.first_pose(), tile)
 }
 

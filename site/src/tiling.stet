@@ -49,12 +49,7 @@ pub fn Tiling.new(shape: Shape, tiles: [Tile] = []) -> Tiling {
   claim if all_fit(shape, tiles) { result.tiles == tiles }
 
   var tiling = Tiling { shape, tiles: [], covered: [] }
-  for done, tile in tiles {
-    invariant if all_fit(shape, tiles) { tiling.tiles == tiles[..done] }
-
-    tiling.place(tile)
-  }
-
+  for tile in tiles { tiling.place(tile) }
   tiling
 }
 

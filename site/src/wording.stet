@@ -58,7 +58,8 @@ fn outlook_for(boards: Boards, offer: Offer, best: Boards?) -> Str {
   claim (result == "You beat our best.") == (area < offer.best.area())
 
   // There's no other sentence, so one that's reworded has to be claimed afresh.
-  claim result is "None is smaller." | "We know of none smaller." | "There's a smaller one." | "You beat our best."
+  claim result is "None is smaller." | "We know of none smaller." | "There's a smaller one."
+    | "You beat our best."
 
   if boards.area() < offer.best.area() { return "You beat our best." }
   smallest = min(offer.best.area(), best?.area() else boards.area())

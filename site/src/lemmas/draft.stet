@@ -63,9 +63,23 @@ proof fn one_tile_is_next(draft: Draft, gap: Gap, tiles: [Tile], goal: Boards) {
   require every pose in goal.on(gap.side).shape.poses { has_each_grip(tiles, pose, gap.cell) }
   claim any tile in tiles { is_next_in(tile, gap.side, goal) }
 
-  prove lands_in(gap.cell, start_of(goal), goal.on(gap.side).covered)
+  // A gap is the origin, or a cell that the other side covers, and both sides have one outline.
+  prove lands_in(gap.cell, start_of(goal), goal.on(gap.side).covered) by {
+    prove if gap.cell == origin { lands_on(gap.cell, start_of(goal), start_of(goal)) }
+    prove lands_in(gap.cell, start_of(goal), goal.left.covered)
+      or lands_in(gap.cell, start_of(goal), goal.right.covered)
+    lands_on_both(gap.cell, start_of(goal), goal)
+  }
 
   one_tile_lands(tiles, gap.cell, start_of(goal), goal.on(gap.side))
+}
+
+proof fn lands_on_both(cell: Cell, start: Cell, goal: Boards) {
+  require goal.has_one_outline()
+  claim lands_in(cell, start, goal.left.covered) == lands_in(cell, start, goal.right.covered)
+
+  prove every target in goal.left.covered { goal.right.covered.has(target) }
+  prove every target in goal.right.covered { goal.left.covered.has(target) }
 }
 
 proof fn one_tile_lands(tiles: [Tile], cell: Cell, start: Cell, tiling: Tiling) {
@@ -107,7 +121,11 @@ proof fn next_tile_stays_small(draft: Draft, side: Side, tile: Tile, goal: Board
 
   tile_lands_inside(tile, start_of(goal), goal.on(side))
   added = tile.filter(cell => not draft.outline.has(cell))
-  prove every cell in draft.outline { lands_in(cell, start_of(goal), goal.left.covered) }
+  prove every cell in draft.outline { lands_in(cell, start_of(goal), goal.left.covered) } by {
+    // The cell is on one side or the other, and both have one outline.
+    lands_on_both(cell, start_of(goal), goal)
+  }
+
   no_more_than_targets(draft.outline + added, start_of(goal), goal.left.covered)
 }
 

@@ -21,7 +21,6 @@ proof fn poses_are_right(poses: [Pose], drawing: [Cell]) {
   claim are_poses_of(poses, drawing)
   claim poses.size > 0 and are_poses_of(poses, poses[0])
 
-  prove any pose in poses { faces(drawing, slide(0, 0).facing, pose) }
   prove every tile: Tile {
     if is_laid_copy(drawing, tile) {
       any pose in poses { is_shift(pose, tile) }
@@ -32,7 +31,6 @@ proof fn poses_are_right(poses: [Pose], drawing: [Cell]) {
         any pose in poses { is_shift(pose, tile) }
       }
     } by {
-      prove any pose in poses { faces(drawing, motion.facing, pose) }
       if poses.first_where(it => faces(drawing, motion.facing, it)) is some(pose) {
         same_facing_is_shift(drawing, pose, motion, tile)
       }
@@ -47,6 +45,7 @@ proof fn poses_are_right(poses: [Pose], drawing: [Cell]) {
     shift_is_copy(drawing, pose, tile)
   }
 
+  // The first pose is a copy of the drawing, so the two have the same copies.
   congruence_reverses(drawing, poses[0])
   prove every tile: Tile {
     are_congruent(drawing, tile) == are_congruent(poses[0], tile)
@@ -64,6 +63,7 @@ proof fn same_facing_is_shift(drawing: [Cell], pose: [Cell], motion: Motion, til
   prove every other: Motion {
     if other.facing == motion.facing and other.lays(drawing, pose) { is_shift(pose, tile) }
   } by {
+    // Going back to the drawing and out again undoes the turn, and leaves only a slide.
     motions_reverse(other, drawing, pose)
     motions_chain(other.reversed(), motion, pose, drawing, tile)
     slides_keep_order(other.reversed().then(motion), pose, tile)
@@ -100,11 +100,7 @@ proof fn order_is_ignored(laid: [Pose], squares: [Cell], poses: [Pose], cells: [
     if laid.first_where(it => faces(squares, facing, it)) is some(pose) {
       prove every motion: Motion {
         if motion.facing == facing and motion.lays(squares, pose) { faces(cells, facing, pose) }
-      } by {
-        same_cells_lie_alike(squares, cells, motion, pose)
       }
-
-      prove poses.has(pose) and faces(cells, facing, pose)
     }
   }
 }
