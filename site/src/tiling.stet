@@ -91,5 +91,11 @@ pub fn Tiling.remove(edit self, tile: Tile) {
 
   prove every other in @tiles { other.size > 0 and other.has(other[0]) }
   prove @tiles.all_distinct(other => other)
+  proof one_is_left_out(@tiles, tile)
   self = Tiling(@shape, tiles: @tiles.filter(other => other != tile))
+}
+
+proof fn one_is_left_out(tiles: [Tile], tile: Tile) {
+  require tiles.all_distinct(other => other)
+  claim if tiles.has(tile) { tiles.filter(other => other != tile).size == tiles.size - 1 }
 }
