@@ -100,3 +100,13 @@ test "a match that was made while storage was full is saved once there's room" {
   wait(1s)
   expect your_best(tab) == ["Your best: 6 squares"]
 }
+
+test "a move in a tab that was left open keeps the tiles that another tab has laid since" {
+  (early, late) = (open_page("/#11"), open_page("/#11"))
+  keys(late, :left, "enter down enter down enter")
+  late.close()
+  keys(early, :right, "enter")
+  early.reload()
+  wait(1s)
+  expect early.texts(css(".tally")) == ["3 tiles", "1 tile"]
+}
