@@ -15,12 +15,21 @@ import ./wording { status }
 
 pub view Play(chest: Chest, offer: Offer) {
   var game = Game(saves.latest(chest))
+  live saved = saves.latest(chest)
   live best = saves.best(chest)
 
   task save {
     restart on @game.boards
 
     saves.record(chest, @game.boards)
+  }
+
+  // Another tab's moves are made here too, or the next save would wipe them out. Each is a step
+  // for Undo, so the tiles that were here aren't lost either.
+  task follow_other_tabs {
+    restart on @saved
+
+    if @saved != @game.boards { @game.change_to(@saved) }
   }
 
   // On a small screen the chest may have been scrolled away when it opens.

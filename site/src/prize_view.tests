@@ -2,7 +2,9 @@ import test_tabs { css, wait }
 import ./cell { to_sketch }
 import ./offer { find_offer }
 import ./pictures { pair_of }
-import ./playing { drawn, is_chest_open, open_first_chest, open_page, open_with_save, status_of }
+import ./playing {
+  drawn, is_chest_open, keys, open_first_chest, open_page, open_with_save, status_of,
+}
 import ./progress { Progress }
 
 with test_tabs
@@ -73,9 +75,10 @@ test "the other chests show their proven areas" {
 
 test "a second tab's larger match doesn't replace the first tab's best" {
   (first, second) = (open_page("/"), open_page("/"))
-  open_first_chest(second)
   open_first_chest(first)
+  keys(second, :left, "down down")
   open_first_chest(second)
+  expect status_of(second).starts_with("A match of 12 squares")
   for tab in [first, second] {
     expect tab.texts(css(".your-best")) == ["Your best: 6 squares"]
   }
