@@ -102,3 +102,9 @@ test "the draft is still there after trying the chest" {
   expect tab.value("Your message") == "Meet me at the swings"
   expect tab.texts(css(".name")) == ["Block", "Tee"]
 }
+
+test "the message is still there after a reload" {
+  tab = workshop_with("Block", "Tee")
+  tab.reload()
+  expect tab.value("Your message") == "Meet me at the swings"
+}
