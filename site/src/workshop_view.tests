@@ -108,3 +108,39 @@ test "the message is still there after a reload" {
   tab.reload()
   expect tab.value("Your message") == "Meet me at the swings"
 }
+
+// Everything that the workshop shows, with what's in its fields and which squares are pressed.
+fn all_of_the_workshop(tab: BrowserTab) -> List<Text> {
+  var seen = tab.texts(css(".workshop"))
+  for field in ["Your message", "Your name", "The link"] {
+    if tab.is_visible(field) { seen.push(tab.value(field)) }
+  }
+
+  for side in ["left", "right"] {
+    for square in 1..=25 {
+      button = css(".side-{side} .pad button:nth-child({square})")
+      seen.push(tab.attribute(button, "aria-pressed") else "")
+    }
+  }
+
+  seen
+}
+
+test "all that's been made in the workshop is still there, however the tab comes back to it" {
+  set_time_limit(2m)
+  tab = workshop_with("Stick", "Corner")
+  tab.type("Your name", " Zoë ")
+  tab.type("Your message", "Two lines,\n\"quoted\" 🎁 ")
+
+  // One of these leaves a Boot, and the other a drawing that isn't a tile yet.
+  _ = toggle_left(tab, each(2, 1), 2)
+  wait(1s)
+  made = all_of_the_workshop(tab)
+  for (goes_elsewhere, reloads) in [(true, false), (false, true), (true, true)] {
+    if goes_elsewhere { tab.visit("/#2") }
+    if reloads { tab.reload() }
+    if goes_elsewhere { tab.back() }
+    wait(1s)
+    expect all_of_the_workshop(tab) == made
+  }
+}
