@@ -8,10 +8,11 @@ import ./play_view { Play }
 import ./route { route_for }
 import ./saves
 import ./shelf_view { Shelf }
+import ./workbench
 import ./workshop_view { Workshop }
 
 // Nothing can write over a player's progress without going through the rules in progress.stet.
-claim never uses Storage.set except [saves.record]
+claim never uses Storage.set except [saves.record, workbench.keep]
 
 const config = site.Config { base: "./" }
 

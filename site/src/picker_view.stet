@@ -5,7 +5,10 @@ import ./shape { Flaw, Shape, max_span, max_squares, min_squares }
 import ./tile_view { TileIcon }
 import ./toy { Toy, name_of }
 
-pub view ShapePicker(side: Side, edit cells: List<Cell>) {
+// The squares that are pressed on a pad.
+pub type Drawing = List<Cell> where it.all(cell => 0 <= cell.x < max_span and 0 <= cell.y < max_span)
+
+pub view ShapePicker(side: Side, edit cells: Drawing) {
   live shape = shape_of(@cells)
 
   <section class="picker side-{side.name}" aria-label="{side.label} lock">
@@ -32,7 +35,7 @@ pub view ShapePicker(side: Side, edit cells: List<Cell>) {
   </section>
 }
 
-view Pad(edit cells: List<Cell>) {
+view Pad(edit cells: Drawing) {
   fn toggle(cell: Cell) {
     if @cells.has(cell) { @cells.retain(other => other != cell) } else { @cells.push(cell) }
   }
@@ -52,7 +55,7 @@ view Pad(edit cells: List<Cell>) {
 }
 
 // A toy's cells, in the middle of the pad.
-pub fn on_pad(toy: Toy) -> List<Cell> {
+pub fn on_pad(toy: Toy) -> Drawing {
   cells = from_sketch(toy.sketch)
   box = bounds(cells)
   shifted(cells, Cell { y: (max_span - box.height) / 2, x: (max_span - box.width) / 2 })

@@ -6,17 +6,20 @@ import ./letter { Letter, max_message, max_name }
 import ./link { pack }
 import ./locksmith
 import ./cell { Cell }
-import ./picker_view { ShapePicker, on_pad, shape_of }
+import ./picker_view { ShapePicker, shape_of }
 import ./prize_view { Peek, Result }
+import ./workbench
 
-// These are the file's and not the view's, so a half-made chest outlasts a visit to the shelf.
-var left_cells = on_pad(:mitten)
-var right_cells = on_pad(:swan)
-var name = ""
-var message = ""
+var piece = workbench.latest()
 
-live pair = pair_of_drawings(@left_cells, @right_cells)
-live letter = Letter { from: @name.trim(), message: @message.trim() }
+task save {
+  restart on @piece
+
+  workbench.keep(@piece)
+}
+
+live pair = pair_of_drawings(@piece.left, @piece.right)
+live letter = Letter { from: @piece.name.trim(), message: @piece.message.trim() }
 
 pub view Workshop() {
   task examine {
@@ -27,8 +30,8 @@ pub view Workshop() {
 
   <main class="workshop">
     <h2>"Lock a message for a friend"</h2>
-    <ShapePicker side={:left} cells={edit @left_cells}/>
-    <ShapePicker side={:right} cells={edit @right_cells}/>
+    <ShapePicker side={:left} cells={edit @piece.left}/>
+    <ShapePicker side={:right} cells={edit @piece.right}/>
     <section class="bench" aria-label="Your chest">
       <div class="drawing">
         if @pair is some(pair) { <ChestDrawing pair={pair} is_open={false}/> }
@@ -36,10 +39,10 @@ pub view Workshop() {
       <div class="verdict" role="status"><Verdict/></div>
       <label>
         "Your message"
-        <textarea maxlength={max_message} value={edit @message}></textarea>
+        <textarea maxlength={max_message} value={edit @piece.message}></textarea>
       </label>
       <label>
-        "Your name" <input maxlength={max_name} placeholder="a friend" value={edit @name}/>
+        "Your name" <input maxlength={max_name} placeholder="a friend" value={edit @piece.name}/>
       </label>
       <Sharing key={sealed() else ""} fragment={sealed()}/>
     </section>

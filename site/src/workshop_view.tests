@@ -1,3 +1,4 @@
+import json
 import test_tabs { BrowserTab, css, wait }
 import ./cell { from_sketch }
 import ./playing { drawn, is_chest_open, keys, open_first_chest, open_page, status_of }
@@ -143,4 +144,21 @@ test "all that's been made in the workshop is still there, however the tab comes
     wait(1s)
     expect all_of_the_workshop(tab) == made
   }
+}
+
+test "another tab's workshop starts afresh, and doesn't disturb this one" {
+  tab = workshop_with("Block", "Tee")
+  other = open_page("/#workshop")
+  expect other.value("Your message") == ""
+  other.type("Your message", "Something else")
+  tab.reload()
+  expect tab.value("Your message") == "Meet me at the swings"
+}
+
+test "a kept drawing that lies off the pad is left out" {
+  tab = open_page("/#workshop")
+  far = json.encode([Int.min_value(), Int.max_value()].map(x => Cell { y: 0, x }))
+  tab.store(:session, "workpiece", "\{\"left\": {far}, \"right\": []}")
+  tab.reload()
+  expect tab.texts(css(".name")) == ["Mitten", "Swan"]
 }
