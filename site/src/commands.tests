@@ -39,3 +39,11 @@ test "the keys undo and redo, but not behind a dialog" {
   tab.press("escape")
   expect tab.count(css("dialog")) == 0 and tab.count(css(".placed")) == 1
 }
+
+test "R turns the right tile after that lock's Turn button, which shows the key, is pressed" {
+  tab = open_page("/")
+  tab.click("Turn the right tile")
+  tab.press("r")
+  expect to_sketch(drawn(tab, ".side-right .hand .stud")) == ".#/##"
+  expect to_sketch(drawn(tab, ".side-left .hand .stud")) == "###"
+}
