@@ -1,5 +1,9 @@
-import test_tabs { css }
-import ./cell { from_sketch, to_sketch }
+import test_tabs { BrowserTab, css }
+import ./boards { Side }
+import ./cell { Cell, from_sketch, to_sketch }
+import ./letter { Letter }
+import ./link { pack }
+import ./pictures { pair_of }
 import ./playing { click_cell, drawn, keys, open_page, point }
 
 with test_tabs
@@ -46,4 +50,26 @@ test "R turns the right tile after that lock's Turn button, which shows the key,
   tab.press("r")
   expect to_sketch(drawn(tab, ".side-right .hand .stud")) == ".#/##"
   expect to_sketch(drawn(tab, ".side-left .hand .stud")) == "###"
+}
+
+fn hand_of(tab: BrowserTab, side: Side) -> List<Cell> {
+  drawn(tab, ".side-{side.name} .hand .stud")
+}
+
+test "whichever part of a lock is given the focus, R and F change that lock's tile alone" {
+  set_time_limit(2m)
+
+  // Neither of these tiles looks the same after a turn or a flip.
+  tab = open_page("/#{pack(pair_of(:boot, :mitten), Letter { from: "", message: "Hi" })}")
+  for part in [".board", "[aria-label^=Turn]", "[aria-label^=Flip]"] {
+    for side in Side.all {
+      keys(tab, side.other(), "up")
+      tab.focus(css(".side-{side.name} {part}"))
+      for key in ["r", "f"] {
+        (own, other) = (hand_of(tab, side), hand_of(tab, side.other()))
+        tab.press(key)
+        expect hand_of(tab, side) != own and hand_of(tab, side.other()) == other
+      }
+    }
+  }
 }
