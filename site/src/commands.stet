@@ -13,7 +13,7 @@ pub const commands: List<shortcuts.Command<Command>> = [
   shortcuts.Command { id: :cancel, label: "Cancel a drag", keys: "escape" },
 ]
 
-// Turning and flipping go to the board that was last pointed at.
+// Turning and flipping go to the lock that was last pointed at or given the focus.
 pub fn Command.run(self, edit game: Game) {
   side = game.aim.side
   match self {

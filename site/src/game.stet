@@ -72,6 +72,16 @@ pub fn Game.point_at(edit self, spot: Spot) {
   @is_aiming = true
 }
 
+// Moves over to a lock without pointing at any of its cells.
+pub fn Game.switch_to(edit self, side: Side) {
+  claim @lifted() == old @lifted()
+  claim if not old @is_pressed() { @aim.side == side }
+
+  if @is_pressed() or side == @aim.side { return }
+  @aim.side = side
+  @is_aiming = false
+}
+
 pub fn Game.leave(edit self, side: Side) {
   if side != @aim.side { return }
   @cancel()

@@ -101,6 +101,7 @@ type Step =
   | point(Side, Near, Near)
   | press
   | release
+  | switch_to(Side)
   | leave(Side)
   | cancel
   | turn
@@ -121,6 +122,7 @@ fn take_step(edit game: Game, step: Step) {
     :point(side, x, y) => game.point_at(Spot { side, cell: Cell { y, x } })
     :press => game.press()
     :release => game.release()
+    :switch_to(side) => game.switch_to(side)
     :leave(side) => game.leave(side)
     :cancel => game.cancel()
     :turn => game.hand(game.aim.side).turn()

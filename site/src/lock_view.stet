@@ -9,7 +9,7 @@ import ./toy { name_of }
 pub view Lock(edit game: Game, side: Side) {
   live tiling = @game.shown().on(side)
 
-  <section class="lock side-{side.name}" aria-label="{side.label} lock">
+  <section class="lock side-{side.name}" aria-label="{side.label} lock" on.focusin={@game.switch_to(side)}>
     <div class="frame">
       <Board game={edit @game} side={side}/>
       if @game.boards.tile_count() == 0 and not @game.is_aiming {
