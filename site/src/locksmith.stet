@@ -4,10 +4,11 @@ import ./boards { Pair }
 import ./findings { Finding, Findings }
 import ./offer { Offer, find_offer, patient_steps, quick_steps }
 
-// With the usual steps, no offer is known to be beatable. So tests of the rainbow give fewer.
+// Tests replace this, to see a search fall short or do without a worker.
 pub port Effort {
   first_steps() -> Int
   longer_steps() -> Int
+  may_use_worker() -> Bool
 }
 
 pub data UsualEffort {}
@@ -16,6 +17,8 @@ pub UsualEffort is Effort {
   fn first_steps(self) -> Int { quick_steps }
 
   fn longer_steps(self) -> Int { patient_steps }
+
+  fn may_use_worker(self) -> Bool { true }
 }
 
 var known = Findings()
@@ -27,13 +30,18 @@ pub fn examine(pair: Pair) {
   steps = Effort.first_steps()
 
   // If the browser won't start a worker, the search holds up the page instead.
-  offer = await worker.run(() => find_offer(pair, full_steps: steps))
+  offer = await in_worker(() => find_offer(pair, full_steps: steps))
     else find_offer(pair, full_steps: steps)
   if offer is some(found) { @known.add_offer(found) } else { @known.add_jammed(pair) }
 }
 
 pub fn improve(offer: Offer) {
   steps = Effort.longer_steps()
-  improved = await worker.run(() => offer.improved(full_steps: steps)) else return
+  improved = await in_worker(() => offer.improved(full_steps: steps)) else return
   @known.add_offer(improved)
+}
+
+// Gives none if the browser won't start a worker.
+fn in_worker<R: Owned + Copy>(search: pure fn() -> R uses nothing) -> R? {
+  if Effort.may_use_worker() { await worker.run(search) } else { none }
 }

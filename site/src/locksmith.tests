@@ -6,12 +6,14 @@ import ./pictures { pair_from, pair_of }
 import ./playing { open_page, open_with_save, status_of }
 import ./progress { Progress }
 
-data LessEffort { longer: Int = patient_steps }
+data LessEffort { longer: Int = patient_steps, has_worker: Bool = true }
 
 LessEffort is Effort {
   fn first_steps(self) -> Int { 0 }
 
   fn longer_steps(self) -> Int { @longer }
+
+  fn may_use_worker(self) -> Bool { @has_worker }
 }
 
 fn link_to(pair: Pair) -> Text { pack(pair, Letter { from: "Ada", message: "Tea at four?" }) }
@@ -73,6 +75,14 @@ test "a result that a longer search can't settle stays best known"
   expect tab.texts(css(".result")) == ["Our match: 24 squares, best known"]
   expect tab.texts(css(".prizes li"))[0] == "Rainbow under 24"
   expect status_of(tab) == "A match of 24 squares wins the gold ribbon! We know of none smaller."
+}
+
+test "a longer search that can't start says so, and can be tried again"
+    with test_tabs, Effort = LessEffort { has_worker: false } {
+  tab = open_page("/#12")
+  search_for_longer(tab)
+  expect not tab.has_text(css(".prizes"), "A longer search couldn't settle it.")
+  expect tab.is_visible("The search couldn't start.") and tab.is_enabled("Search for a smaller one")
 }
 
 // sent_links.tests takes it that the page searches with the default steps.
