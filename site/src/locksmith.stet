@@ -36,6 +36,9 @@ pub fn examine(pair: Pair) {
 }
 
 pub fn improve(offer: Offer) {
+  // It never passes for a search that found nothing better, unless one ran to its end.
+  claim if succeeds { Findings.add_offer called }
+
   steps = Effort.longer_steps()
   improved = await in_worker(() => offer.improved(full_steps: steps)) else return
   @known.add_offer(improved)
