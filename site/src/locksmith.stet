@@ -35,12 +35,15 @@ pub fn examine(pair: Pair) {
   if offer is some(found) { @known.add_offer(found) } else { @known.add_jammed(pair) }
 }
 
+pub type NoWorker {}
+
+// This can take many seconds, so it never runs on the page's thread.
 pub fn improve(offer: Offer) {
-  // It never passes for a search that found nothing better, unless one ran to its end.
+  // Giving up can't pass for a search that found nothing better.
   claim if succeeds { Findings.add_offer called }
 
   steps = Effort.longer_steps()
-  improved = await in_worker(() => offer.improved(full_steps: steps)) else return
+  improved = await in_worker(() => offer.improved(full_steps: steps)) else fail NoWorker {}
   @known.add_offer(improved)
 }
 

@@ -55,22 +55,29 @@ pub view Result(offer: Offer) {
   </span>
 }
 
+type Attempt = untried | not_started | finished
+
 view LongerSearch(offer: Offer) {
-  var has_tried = false
+  var attempt = Attempt.untried
 
   action search() {
     skip if running
 
-    await locksmith.improve(offer)
-    @has_tried = true
+    await locksmith.improve(offer) catch locksmith.NoWorker(_) {
+      @attempt = :not_started
+      return
+    }
+
+    @attempt = :finished
   }
 
   <div class="line">
     if search.running {
       <span class="spinner"></span> "Looking for a smaller one…"
-    } else if @has_tried {
+    } else if @attempt == :finished {
       "A longer search couldn't settle it."
     } else {
+      if @attempt == :not_started { <span role="alert">"The search couldn't start."</span> }
       <button class="link" on.click={search()}>"Search for a smaller one"</button>
     }
   </div>
