@@ -1,5 +1,6 @@
+import ./boards { Layout }
 import ./offer { find_offer }
-import ./pictures { pair_from, pair_of, sticks_and_corners }
+import ./pictures { pair_from, pair_of, sticks_and_corners, tiles_of }
 
 // Repeats the smallest match of sticks and corners, which has six squares.
 fn ribbon_for_copies(count: Int) -> Ribbon? {
@@ -26,4 +27,18 @@ test "the smallest match beats a hasty search of the same pair" {
   usual = find_offer(pair) else panic("they have a match")
   expect (hasty.best.area(), hasty.is_proven_smallest, usual.best.area()) == (24, false, 18)
   expect ribbon_for(usual.best, hasty) == :rainbow and ribbon_for(hasty.best, usual) == :silver
+}
+
+// A separate program found this match, and no other pair whose usual offer can be beaten.
+test "the rainbow can be won against a search with the usual steps" {
+  pair = pair_from("###/.#./##.", "####/#.../#...")
+  layout = Layout {
+    left: tiles_of("...a.a/...aaa/dddabb/.dcccbee/.ddcbbbe/...ccfeee/...fff/...f.f"),
+    right: tiles_of("...a.b/...acb/aaaacb/.ccccbbb/.dddeeee/...deffff/...def/...d.f"),
+  }
+
+  boards = Boards(pair, layout: layout)
+  offer = find_offer(pair) else panic("they have a match")
+  expect (boards.area(), offer.best.area(), offer.is_proven_smallest) == (36, 48, false)
+  expect ribbon_for(boards, offer) == :rainbow
 }
