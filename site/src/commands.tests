@@ -4,7 +4,7 @@ import ./cell { Cell, from_sketch, to_sketch }
 import ./letter { Letter }
 import ./link { pack }
 import ./pictures { pair_of }
-import ./playing { click_cell, drawn, keys, open_page, point }
+import ./playing { click_cell, drawn, keys, open_page, point, status_of }
 
 with test_tabs
 
@@ -31,6 +31,43 @@ test "Escape puts a dragged tile back" {
   tab.press("escape")
   tab.pointer_up()
   expect drawn(tab, ".placed .stud") == from_sketch("###")
+}
+
+// Lays a Stick in columns 4 to 6 of each row, and presses on row 5, column 5.
+fn holding_a_stick(rows: [Int]) -> BrowserTab {
+  tab = open_page("/")
+  for row in rows { click_cell(tab, :left, 4, row - 1) }
+  point(tab, :left, 4, 4)
+  tab.pointer_down()
+  tab
+}
+
+const lying = "////...###"
+const standing = "///....#/....#/....#"
+
+test "a held tile that's turned is drawn so at once, and is laid as one step" {
+  tab = holding_a_stick([5])
+  tab.press("r")
+  expect drawn(tab, ".preview .stud") == from_sketch(standing) and tab.count(css(".placed")) == 0
+  tab.pointer_up()
+  expect drawn(tab, ".placed .stud") == from_sketch(standing)
+  tab.click("Undo")
+  expect drawn(tab, ".placed .stud") == from_sketch(lying)
+}
+
+test "a held Stick stays where it was if it's flipped, or if a turn is canceled" {
+  tab = holding_a_stick([5])
+  for key in each("f", "r escape").words() { tab.press(key) }
+  tab.pointer_up()
+  expect drawn(tab, ".placed .stud") == from_sketch(lying)
+}
+
+test "a held tile that has no room to turn goes back" {
+  tab = holding_a_stick([4, 5, 6])
+  tab.press("r")
+  tab.pointer_up()
+  expect drawn(tab, ".placed .stud") == from_sketch("///...###/...###/...###")
+  expect status_of(tab).starts_with("There's no room")
 }
 
 test "the keys undo and redo, but not behind a dialog" {
