@@ -70,6 +70,34 @@ test "a held tile that has no room to turn goes back" {
   expect status_of(tab).starts_with("There's no room")
 }
 
+type Means = key | button_by_key | button_by_finger | right_click
+
+test "however a held tile is turned or flipped, it's laid in the pose that's drawn" {
+  set_time_limit(2m)
+  tab = open_page("/#{pack(pair_of(:boot, :mitten), Letter { from: "", message: "Hi" })}")
+  side = each(Side.all)
+  for (verb, key) in [("Turn", "r"), ("Flip", "f")] {
+    for means in Means.all {
+      if means == :right_click and verb == "Flip" { continue }
+      click_cell(tab, side, 4, 4)
+      before = drawn(tab, ".placed .stud")
+      tab.pointer_down()
+      match means {
+        :key => tab.press(key)
+        :button_by_key => tab.press_in("{verb} the {side.name} tile", "enter")
+        :button_by_finger => tab.tap("{verb} the {side.name} tile")
+        :right_click => tab.fire_event(css(".side-{side.name} .board"), "contextmenu")
+      }
+
+      posed = drawn(tab, ".preview .stud")
+      tab.pointer_up()
+      expect (verb, means, posed.size) == (verb, means, before.size) and posed != before
+      expect drawn(tab, ".placed .stud") == posed
+      tab.click("Clear")
+    }
+  }
+}
+
 test "the keys undo and redo, but not behind a dialog" {
   tab = open_page("/")
   keys(tab, :left, "enter ctrl+z")

@@ -27,6 +27,8 @@ pub type Game {
   // The tile that's held or carried is still on its board.
   claim if @lifted() is some(tile) { @boards.on(@aim.side).tiles.has(tile) }
   claim if @gesture is :holding(tile) { tile.has(@aim.cell) }
+  // Letting go takes a held tile away, so it's never one that the player has put in a new pose.
+  claim if @gesture is :holding(tile) { @hand(@aim.side) == Hand(tile, @aim.cell) }
   claim if @gesture is :carrying(_) { @is_aiming }
   claim @history.max_steps > 0
   // Pointing, pressing, dragging and canceling change no tile, and nothing that Undo would do.
