@@ -66,10 +66,10 @@ pub view Board(edit game: Game, side: Side) {
     on.pointerup={release(event)}
     on.pointerleave={if not @game.is_pressed() { @game.leave(side) }}
     on.pointercancel={if not is_stray(event) { @game.leave(side) }}
-    on.contextmenu.prevent={if not event.touch { @game.hand(side).turn() }}
+    on.contextmenu.prevent={if not event.touch { @game.turn(side) }}
     on.keydown={use_key(event)}
     on.keyup={if event.key == "Tab" { move_cursor(origin) }}
-    on.blur={@game.leave(side)}
+    on.blur={if not @game.is_pressed() { @game.leave(side) }}
   >
     <path class="grid" d={grid_path}/>
     <Tiles game={@game} side={side}/>

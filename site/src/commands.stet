@@ -17,8 +17,8 @@ pub const commands: List<shortcuts.Command<Command>> = [
 pub fn Command.run(self, edit game: Game) {
   side = game.aim.side
   match self {
-    :turn => game.hand(side).turn()
-    :flip => game.hand(side).flip()
+    :turn => game.turn(side)
+    :flip => game.flip(side)
     :undo => game.undo()
     :redo => game.redo()
     :cancel => game.cancel()

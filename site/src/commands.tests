@@ -70,6 +70,14 @@ test "a held tile that has no room to turn goes back" {
   expect status_of(tab).starts_with("There's no room")
 }
 
+test "a carried tile goes back if the focus leaves its lock" {
+  tab = holding_a_stick([5])
+  tab.press_in("Turn the left tile", "enter")
+  tab.focus(each("How to play", "Turn the right tile"))
+  tab.pointer_up()
+  expect drawn(tab, ".placed .stud") == from_sketch(lying)
+}
+
 type Means = key | button_by_key | button_by_finger | right_click
 
 test "however a held tile is turned or flipped, it's laid in the pose that's drawn" {

@@ -9,7 +9,8 @@ import ./tiling { is_on_board }
 
 pub data Spot { side: Side, cell: Cell }
 
-// A press on a tile holds it, and it's carried once the pointer has left that cell.
+// A press on a tile holds it. It's carried once the pointer has left that cell, or it has been
+// turned or flipped.
 type Gesture = idle | placing | holding(Tile) | carrying(Tile)
 
 // The boards don't change until a gesture ends, so one that's interrupted loses nothing.
@@ -31,12 +32,13 @@ pub type Game {
   claim if @gesture is :holding(tile) { @hand(@aim.side) == Hand(tile, @aim.cell) }
   claim if @gesture is :carrying(_) { @is_aiming }
   claim @history.max_steps > 0
-  // Pointing, pressing, dragging and canceling change no tile, and nothing that Undo would do.
-  claim every method except [hand, release, change_to, clear, take_hint, undo, redo] {
+  // Pointing, pressing, dragging, turning and canceling change no tile, and nothing that Undo would
+  // do.
+  claim every method except [release, change_to, clear, take_hint, undo, redo] {
     @boards == old @boards and identical(@history, old @history)
   }
   // Every change is one step for Undo, and what changes nothing isn't a step.
-  claim every method except [hand, undo, redo] {
+  claim every method except [undo, redo] {
     if @boards == old @boards {
       identical(@history, old @history)
     } else {
@@ -54,8 +56,25 @@ pub fn Game.new(boards: Boards) -> Game {
   }
 }
 
-pub fn Game.hand(self, side: Side) -> edit Hand {
+pub fn Game.hand(self, side: Side) -> read Hand {
   if side == :left { @left_hand } else { @right_hand }
+}
+
+pub fn Game.turn(edit self, side: Side) { @pose(side, @hand(side).turned()) }
+
+pub fn Game.flip(edit self, side: Side) { @pose(side, @hand(side).flipped()) }
+
+// A held tile is carried from here on, even if its new pose looks like the old.
+fn Game.pose(edit self, side: Side, hand: Hand) {
+  claim @hand(side) == hand and @lifted() == old @lifted()
+  claim if side == @aim.side { @gesture is not :holding(_) } else { @gesture == old @gesture }
+
+  if @gesture is :holding(tile) and side == @aim.side {
+    @gesture = :carrying(tile)
+    @is_aiming = true
+  }
+
+  if side == :left { @left_hand = hand } else { @right_hand = hand }
 }
 
 pub fn Game.is_pressed(self) -> Bool { @gesture != :idle }
@@ -98,7 +117,7 @@ pub fn Game.press(edit self) {
   if @is_pressed() { return }
   @gesture = :placing
   if @boards.on(@aim.side).tile_at(@aim.cell) is some(tile) {
-    @hand(@aim.side) = Hand(tile, @aim.cell)
+    @pose(@aim.side, Hand(tile, @aim.cell))
     @gesture = :holding(tile)
   }
 }

@@ -41,7 +41,7 @@ test "a tile with no room is refused, until it's turned" {
   var game = with_sticks(".aaa")
   click(edit game, 0, 0)
   expect game.was_refused and not game.can_undo()
-  game.hand(:left).turn()
+  game.turn(:left)
   click(edit game, 0, 0)
   expect not game.was_refused and game.boards.left.tiles.sorted() == tiles_of("baaa/b/b")
 }
@@ -49,7 +49,7 @@ test "a tile with no room is refused, until it's turned" {
 test "a tile can be turned while it's carried, and the move is one step" {
   var game = with_sticks("aaa")
   press(edit game, 0, 0)
-  game.hand(:left).turn()
+  game.turn(:left)
   release(edit game, 1, 0)
   expect game.boards.left.tiles == tiles_of(".a/.a/.a")
   game.undo()
@@ -125,8 +125,8 @@ fn take_step(edit game: Game, step: Step) {
     :switch_to(side) => game.switch_to(side)
     :leave(side) => game.leave(side)
     :cancel => game.cancel()
-    :turn => game.hand(game.aim.side).turn()
-    :flip => game.hand(game.aim.side).flip()
+    :turn => game.turn(game.aim.side)
+    :flip => game.flip(game.aim.side)
     :clear => game.clear()
     :undo => game.undo()
     :redo => game.redo()

@@ -15,9 +15,9 @@ pub fn Hand.by_the_middle(tile: [Cell]) -> Hand {
   Hand(tile, middle else panic("a tile has cells"))
 }
 
-pub fn Hand.turn(edit self) { @cells = @cells.map(cell => cell.turned()).sorted() }
+pub fn Hand.turned(self) -> Hand { Hand { cells: @cells.map(cell => cell.turned()).sorted() } }
 
-pub fn Hand.flip(edit self) { @cells = @cells.map(cell => cell.flipped()).sorted() }
+pub fn Hand.flipped(self) -> Hand { Hand { cells: @cells.map(cell => cell.flipped()).sorted() } }
 
 // Where the tile would go if it were put down on the target. To find room it may slide a little,
 // as long as it still covers the target.

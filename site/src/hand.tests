@@ -16,8 +16,8 @@ fn lay(edit game: Game, side: Side, tile: Tile) {
       return
     }
 
-    game.hand(side).turn()
-    if attempt == 4 { game.hand(side).flip() }
+    game.turn(side)
+    if attempt == 4 { game.flip(side) }
   }
 }
 

@@ -1,4 +1,5 @@
 // One lock: its board, and the tray where the next tile is turned.
+import browser
 import icons { Icon }
 import ./board_view { Board }
 import ./boards { Side }
@@ -9,7 +10,18 @@ import ./toy { name_of }
 pub view Lock(edit game: Game, side: Side) {
   live tiling = @game.shown().on(side)
 
-  <section class="lock side-{side.name}" aria-label="{side.label} lock" on.focusin={@game.switch_to(side)}>
+  // A press goes on while the focus is anywhere in its lock, so that Turn and Flip can be used.
+  fn keeps_the_focus(event: BasicEvent) -> Bool {
+    next = browser.event_of(event.handle)?.as<FocusEvent>()?.related_target?.as<Element>()
+    next?.closest(".lock.side-{side.name}") is not none
+  }
+
+  <section
+    class="lock side-{side.name}"
+    aria-label="{side.label} lock"
+    on.focusin={@game.switch_to(side)}
+    on.focusout={if @game.is_pressed() and not keeps_the_focus(event) { @game.leave(side) }}
+  >
     <div class="frame">
       <Board game={edit @game} side={side}/>
       if @game.boards.tile_count() == 0 and not @game.is_aiming {
@@ -25,10 +37,10 @@ pub view Lock(edit game: Game, side: Side) {
         <h2>{name_of(@tiling.shape)}</h2>
         <p class="tally">{@tiling.tiles.size.with_noun("tile", "tiles")}</p>
       </hgroup>
-      <button aria-label="Turn the {side.name} tile" on.click={@game.hand(side).turn()}>
+      <button aria-label="Turn the {side.name} tile" on.click={@game.turn(side)}>
         <Icon name={icons.rotate_cw}/>"Turn"<kbd>"R"</kbd>
       </button>
-      <button aria-label="Flip the {side.name} tile" on.click={@game.hand(side).flip()}>
+      <button aria-label="Flip the {side.name} tile" on.click={@game.flip(side)}>
         <Icon name={icons.flip_horizontal_2}/>"Flip"<kbd>"F"</kbd>
       </button>
     </div>
