@@ -110,3 +110,21 @@ test "a move in a tab that was left open keeps the tiles that another tab has la
   wait(1s)
   expect early.texts(css(".tally")) == ["3 tiles", "1 tile"]
 }
+
+test "a tab saves again once there's room, though another tab has saved first" {
+  (first, second) = (open_page("/#1"), open_page("/#2"))
+  first.set_storage_full(true)
+  keys(first, :left, "enter")
+  expect first.has_text(css("body"), "Your changes couldn't be saved on this device.")
+  first.set_storage_full(false)
+  keys(second, :left, "enter")
+  wait(1s)
+  first.click("Clear")
+  open_first_chest(first)
+  expect not first.has_text(css("body"), "couldn't be saved")
+  first.reload()
+  wait(1s)
+  expect is_chest_open(first) and first.is_visible("Chest 1, Stick and Corner, gold ribbon")
+  first.visit("/#2")
+  expect first.texts(css(".tally")) == ["1 tile", "0 tiles"]
+}
