@@ -71,3 +71,54 @@ test "what another tab has cleared can be brought back with Undo" {
   wait(1s)
   expect tiles_in(first) == built and tiles_in(second) == built
 }
+
+type Move = lay(row: Int) | win_with(squares: Int)
+
+fn make_move(tab: BrowserTab, move: Move) {
+  match move {
+    :lay(row) => take_step(tab, :enter(:left, row))
+    :win_with(squares) => {
+      take_step(tab, :clear)
+      keys(tab, :left, "up ".repeat(9))
+      for _ in 0..squares / 6 { open_first_chest(tab) }
+      wait(1s)
+    }
+  }
+}
+
+// Either tab may be the one that's short of room, or both, and either may be the first to save.
+test "whenever storage is full, each chest ends up with its latest tiles and its smallest match" {
+  set_time_limit(3m)
+  tabs = [open_page("/#1"), open_page("/#1")]
+  var rng = random.new(each(1, 2, 3, 4, 5, 6))
+  var moves: List<(Text, Move)> = [
+    ("1", :win_with(6)), ("1", :win_with(12)), ("1", :lay(4)), ("2", :lay(0)), ("2", :lay(3)),
+  ]
+  rng.shuffle(edit moves)
+
+  var latest = Map<Text, List<List<Cell>>>()
+  for (id, move) in moves {
+    is_full = rng.below(3) > 0
+    for tab in tabs { tab.set_storage_full(is_full) }
+    tab = tabs[rng.below(2)]
+    tab.visit("/#{id}")
+    make_move(tab, move)
+    latest[id] = tiles_in(tab)
+  }
+
+  for tab in tabs { tab.set_storage_full(false) }
+  for tab in tabs {
+    tab.visit("/#3")
+    make_move(tab, :lay(0))
+    latest["3"] = tiles_in(tab)
+  }
+
+  for tab in tabs[..] + [open_page("/")] {
+    for id, tiles in latest {
+      tab.visit("/#{id}")
+      expect (id, tiles_in(tab)) == (id, tiles)
+    }
+
+    expect tab.is_visible("Chest 1, Stick and Corner, gold ribbon")
+  }
+}
