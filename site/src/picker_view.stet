@@ -6,7 +6,8 @@ import ./tile_view { TileIcon }
 import ./toy { Toy, name_of }
 
 // The squares that are pressed on a pad.
-pub type Drawing = List<Cell> where it.all(cell => 0 <= cell.x < max_span and 0 <= cell.y < max_span)
+pub type Drawing = List<Cell>
+  where it.all(cell => 0 <= cell.x < max_span and 0 <= cell.y < max_span)
 
 pub view ShapePicker(side: Side, edit cells: Drawing) {
   live shape = shape_of(@cells)
