@@ -11,7 +11,7 @@ import ./shelf_view { Shelf }
 import ./workbench
 import ./workshop_view { Workshop }
 
-// Nothing can write over a player's progress without going through the rules in progress.stet.
+// Nothing can write over a player's progress without going through the rules in ledger.stet.
 claim never uses Storage.set except [saves.record, workbench.keep]
 
 const config = site.Config { base: "./" }

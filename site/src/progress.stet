@@ -3,7 +3,8 @@
 import json { Json }
 import ./boards { Boards, Layout, Pair }
 
-pub data Progress { latest: Layout = Layout {}, best: Layout = Layout {} }
+// Older saves don't say when the latest move was made.
+pub data Progress { latest: Layout = Layout {}, best: Layout = Layout {}, moved_at: Moment? = none }
 Progress is Json
 
 pub fn Progress.latest_boards(self, pair: Pair) -> Boards { Boards(pair, layout: @latest) }
@@ -34,24 +35,26 @@ pub fn Progress.after(self, boards: Boards) -> Progress {
     now is some(kept) and kept.area() <= boards.area()
   }
 
-  progress = Progress { latest: boards.layout(), best: @best }
+  progress = Progress { ..self, latest: boards.layout() }
   if not boards.is_match() { return progress }
   if @best_match(boards.pair()) is some(best) and best.area() <= boards.area() { return progress }
   Progress { ..progress, best: boards.layout() }
 }
 
-// Every chest's progress is saved together, by the chest's id.
-pub fn progress_of(chests: Map<Text, Progress>, id: Str) -> Progress {
-  claim if chests.get(id) is some(progress) { result == progress }
+// Joins two tabs' progress on one chest, where the other tab's move was the earlier.
+pub fn Progress.joined_with(self, earlier: Progress, pair: Pair) -> Progress {
+  claim result.latest == @latest and result.moved_at == @moved_at
+  claim result.best == @best or result.best == earlier.best
 
-  chests.get(id) else Progress {}
+  // Neither tab's best match is lost, or replaced by a larger one.
+  claim if @best_match(pair) is some(best) { result.has_match_within(pair, best.area()) }
+  claim if earlier.best_match(pair) is some(best) { result.has_match_within(pair, best.area()) }
+
+  theirs = earlier.best_match(pair) else return self
+  if @best_match(pair) is some(mine) and mine.area() <= theirs.area() { return self }
+  Progress { ..self, best: earlier.best }
 }
 
-pub fn record_for(edit chests: Map<Text, Progress>, id: Str, boards: Boards) {
-  claim progress_of(chests, id) == progress_of(old chests, id).after(boards)
-  claim every other: Text {
-    if other != id { chests.get(other) == (old chests).get(other) }
-  }
-
-  chests[id] = progress_of(chests, id).after(boards)
+pub spec fn Progress.has_match_within(self, pair: Pair, area: Int) -> Bool {
+  @best_match(pair) is some(best) and best.area() <= area
 }

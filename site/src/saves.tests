@@ -128,3 +128,19 @@ test "a tab saves again once there's room, though another tab has saved first" {
   first.visit("/#2")
   expect first.texts(css(".tally")) == ["1 tile", "0 tiles"]
 }
+
+test "of two tabs' moves in one chest, the later's tiles stand, with the smaller best" {
+  (first, second) = (open_page("/#1"), open_page("/#1"))
+  first.set_storage_full(true)
+  open_first_chest(first)
+  first.set_storage_full(false)
+  keys(second, :right, "enter")
+  wait(1s)
+  expect first.texts(css(".tally")) == ["0 tiles", "1 tile"]
+  first.visit("/#2")
+  keys(first, :left, "enter")
+  second.reload()
+  wait(1s)
+  expect second.texts(css(".tally")) == ["0 tiles", "1 tile"]
+  expect your_best(second) == ["Your best: 6 squares"]
+}

@@ -1,0 +1,87 @@
+// Every chest's progress as this tab knows it, which is what's saved and the moves that aren't yet.
+import ./boards { Boards, Pair }
+import ./progress { Progress }
+
+// These all go by the chest's id.
+pub type Ledger {
+  pub readonly chests: Map<Text, Progress>,
+  saved: Map<Text, Progress>,
+  unsaved: Map<Text, Pair>,
+}
+
+pub fn Ledger.new(saved: Map<Text, Progress>) -> Ledger {
+  claim result.chests == saved
+
+  Ledger { chests: saved, saved, unsaved: Map() }
+}
+
+pub fn Ledger.progress(self, id: Str) -> Progress {
+  claim if @chests.get(id) is some(progress) { result == progress }
+
+  @chests.get(id) else Progress {}
+}
+
+pub fn Ledger.record(edit self, id: Str, boards: Boards, now: Moment) {
+  claim @progress(id) == Progress { ..(old self).progress(id).after(boards), moved_at: now }
+  claim @unsaved.get(id) == boards.pair()
+  claim every other: Text {
+    if other != id {
+      @chests.get(other) == (old @chests).get(other)
+        and @unsaved.get(other) == (old @unsaved).get(other)
+    }
+  }
+
+  @chests[id] = Progress { ..@progress(id).after(boards), moved_at: now }
+  @unsaved[id] = boards.pair()
+}
+
+// Takes in what other tabs have saved, and keeps this tab's unsaved moves.
+pub fn Ledger.catch_up(edit self, saved: Map<Text, Progress>) {
+  claim @unsaved == old @unsaved
+  claim every id: Text {
+    @chests.get(id)
+      == if @unsaved.get(id) is some(pair) {
+        some((old self).caught_up(id, pair, saved))
+      } else {
+        saved.get(id)
+      }
+  }
+
+  var chests = copy saved
+  for id, pair in @unsaved { chests[id] = @caught_up(id, pair, saved) }
+  @chests = chests
+  @saved = saved
+}
+
+fn Ledger.caught_up(self, id: Str, pair: Pair, saved: Map<Text, Progress>) -> Progress {
+  spec ours = @progress(id)
+  claim if ours.best_match(pair) is some(best) { result.has_match_within(pair, best.area()) }
+  claim match saved.get(id) {
+    none => result == ours
+    some(other) => if other.best_match(pair) is some(best) {
+      result.has_match_within(pair, best.area())
+    }
+  }
+
+  // The later move's tiles stand.
+  claim if saved.get(id) == @saved.get(id) { result.latest == ours.latest }
+  claim if saved.get(id) is some(other) and (other.moved_at, ours.moved_at) is (some(a), some(b)) {
+    (if a < b { result.latest == ours.latest })
+      and if a > b and other.moved_at != @saved.get(id)?.moved_at { result.latest == other.latest }
+  }
+
+  mine = @progress(id)
+  theirs = saved.get(id) else return mine
+  if is_overtaken(mine, theirs, @saved.get(id) else Progress {}) {
+    theirs.joined_with(mine, pair)
+  } else {
+    mine.joined_with(theirs, pair)
+  }
+}
+
+// A move that this tab had seen came before its own, even if the clock has been set back since. One
+// that has just arrived came after it, unless its time says otherwise.
+fn is_overtaken(mine: Progress, theirs: Progress, seen: Progress) -> Bool {
+  if (theirs.latest, theirs.moved_at) == (seen.latest, seen.moved_at) { return false }
+  not ((theirs.moved_at, mine.moved_at) is (some(a), some(b)) and a < b)
+}
