@@ -1,7 +1,10 @@
 // What the page does with a save that it can't wholly read.
 import json
-import test_tabs { BrowserTab, css, wait }
+import test_tabs { BrowserTab, css, open_blank_tab, wait }
+import ./chest { shelf }
+import ./offer { find_offer }
 import ./playing { is_chest_open, keys, open_first_chest, open_page }
+import ./progress { Progress }
 
 with test_tabs
 
@@ -38,4 +41,70 @@ test "one damaged entry resets only its own chest, and the page says so once" {
   expect tab.count(css(".placed")) == 1 and not is_warned(tab)
   expect tab.is_visible("Chest 1, Stick and Corner, gold ribbon")
   expect tab.stored(:local, "progress.unread") == damaged
+}
+
+// The entry of a chest that's open with gold.
+fn solved(number: Int) -> Text {
+  layout = (find_offer(shelf[number - 1].pair) else panic("it's on the shelf")).best.layout()
+  json.encode(Progress { latest: layout, best: layout })
+}
+
+fn open_with_text(text: Str) -> BrowserTab {
+  tab = open_blank_tab()
+  tab.store(:local, "progress", text)
+  tab.visit("/#4")
+  wait(1s)
+  tab
+}
+
+// Some of these are still JSON, and some still decode.
+fn damaged_forms(entry: Str) -> List<Text> {
+  [
+    "null",
+    "\{}",
+    entry.first_bytes(entry.size / 2),
+    entry.first_bytes(entry.size - 1),
+    "{entry}}",
+    entry.replace(`"best"`, `"be"st"`),
+    entry.replace(`"best"`, `"bust"`),
+    entry.replace(`"x":4`, `"x":"4"`),
+    entry.replace(`"x":4`, `"x":40`),
+  ]
+}
+
+test "whichever entry is damaged, and however, the others are kept and the page says so" {
+  set_time_limit(2m)
+  form = each(0..9)
+  victim = form % 3 + 1
+  entries = [1, 2, 3].map(
+    number => "\"{number}\":{if number == victim { damaged_forms(solved(number))[form] } else { solved(number) }}"
+  )
+
+  text = "\{{entries.join(",")}}"
+  tab = open_with_text(text)
+  keys(tab, :left, "enter")
+  reload(tab)
+  expect is_warned(tab) and tab.count(css(".placed")) == 1
+  expect tab.stored(:local, "progress.unread") == text
+  for number in 1..=3 {
+    if number == victim { continue }
+    tab.visit("/#{number}")
+    expect is_chest_open(tab) and tab.count(css("#chest-{number} .ribbon-gold")) == 1
+  }
+}
+
+test "the warning lasts until it's dismissed, and comes back only for new damage" {
+  set_time_limit(2m)
+  tab = open_with_text(each("", "7", `{"2":7}`))
+  moves_first = each(true, false)
+  if moves_first { keys(tab, :left, "enter") }
+  reload(tab)
+  expect is_warned(tab)
+  tab.click("Dismiss")
+  expect not is_warned(tab)
+  reload(tab)
+  expect not is_warned(tab)
+  _ = damage_second_chest(tab)
+  reload(tab)
+  expect is_warned(tab)
 }
