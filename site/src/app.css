@@ -11,6 +11,15 @@ header { display: flex; flex-wrap: wrap; align-items: center; gap: 8px; }
 h1 { flex: 1; margin: 0; font-size: 1.9rem; white-space: nowrap; }
 h1 span { color: light-dark(var(--tile-dark), var(--tile-light)); }
 
+.alert {
+  display: flex;
+  align-items: center;
+  justify-content: space-between;
+  padding-block: 6px;
+  border: 2px solid #d99a1c;
+  font-weight: 600;
+}
+
 .notice { max-width: 30rem; margin: 18vh auto; text-align: center; }
 .notice h2 { margin-bottom: 8px; font-size: 1.5rem; }
 

@@ -12,7 +12,7 @@ import ./workbench
 import ./workshop_view { Workshop }
 
 // Nothing can write over a player's progress without going through the rules in ledger.stet.
-claim never uses Storage.set except [saves.record, workbench.keep]
+claim never uses Storage.set except [saves.record, saves.dismiss_warning, workbench.keep]
 
 const config = site.Config { base: "./" }
 
@@ -31,6 +31,12 @@ view Page() {
         <Icon name={icons.gift}/><span class="wide-only">"Lock a message"</span>
       </a>
     </header>
+    if saves.warns_of_damage {
+      <div class="alert warning" role="alert">
+        <span>"Some of your saved progress couldn't be read."</span>
+        <button on.click={saves.dismiss_warning()}>"Dismiss"</button>
+      </div>
+    }
     <Shelf route={@route}/>
     match @route {
       :play(chest) => <Examined key={chest.id} chest={chest}/>

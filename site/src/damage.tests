@@ -108,3 +108,58 @@ test "the warning lasts until it's dismissed, and comes back only for new damage
   reload(tab)
   expect is_warned(tab)
 }
+
+test "damage that a tab hasn't heard of is set aside too, even after a failed save" {
+  tab = open_page("/")
+  tab.set_storage_full(each(true, false))
+  keys(tab, :left, "enter")
+  tab.set_storage_full(false)
+  text = `{"2":7,"3":` + solved(3) + "}"
+  tab.store(:local, "progress", text, is_heard: false)
+  keys(tab, :right, "enter")
+  expect is_warned(tab) and tab.stored(:local, "progress.unread") == text
+  reload(tab)
+  expect tab.count(css(".placed")) == 2 and tab.count(css("#chest-3 .ribbon-gold")) == 1
+}
+
+test "a warning that's dismissed while storage is full stays dismissed, and nothing is lost" {
+  tab = open_with_text(`{"2":7}`)
+  tab.set_storage_full(true)
+  tab.click("Dismiss")
+  keys(tab, :left, "enter")
+  expect not is_warned(tab) and tab.stored(:local, "progress") == `{"2":7}`
+  tab.set_storage_full(false)
+  keys(tab, :right, "enter")
+  reload(tab)
+  expect not is_warned(tab) and tab.stored(:local, "progress.unread") == `{"2":7}`
+}
+
+test "every tab shows the warning, until one dismisses it" {
+  (first, second) = (open_with_text(`{"2":7}`), open_page("/"))
+  if each(true, false) { keys(first, :left, "enter") }
+  wait(1s)
+  expect is_warned(first) and is_warned(second)
+  second.click("Dismiss")
+  wait(1s)
+  expect not is_warned(first) and not is_warned(second)
+}
+
+test "a save from before moves were timed opens, with no warning" {
+  sticks =
+    `[[{"y":4,"x":3},{"y":4,"x":4},{"y":4,"x":5}],[{"y":5,"x":3},{"y":5,"x":4},{"y":5,"x":5}]]`
+  corners =
+    `[[{"y":4,"x":3},{"y":4,"x":4},{"y":5,"x":3}],[{"y":4,"x":5},{"y":5,"x":4},{"y":5,"x":5}]]`
+  tab = open_with_text(
+    `{"1":{"latest":{"left":`
+      + sticks
+      + `,"right":[]},"best":{"left":`
+      + sticks
+      + `,"right":`
+      + corners
+      + "}}}"
+  )
+
+  tab.visit("/#1")
+  expect tab.texts(css(".tally, .your-best")) == ["2 tiles", "0 tiles", "Your best: 6 squares"]
+  expect not is_warned(tab)
+}

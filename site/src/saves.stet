@@ -5,8 +5,13 @@ import ./boards { Boards }
 import ./chest { Chest }
 import ./ledger { Ledger }
 import ./progress { Progress }
+import ./salvage { Reading, read_save }
 
 const key = "progress"
+const unread_key = "progress.unread"
+
+// This is set when a damaged save is replaced before the player has dismissed the warning.
+const warning_key = "progress.warning"
 
 // The slot writes, and tells the player if it can't. It's not used for reading, since once it has
 // failed it stops hearing other tabs.
@@ -15,7 +20,10 @@ live other_tabs = storage.watch(key, on.outside_change: catch_up())
 
 // What was in storage when this tab last looked.
 var text = Storage.get(:local, key)
-var ledger = Ledger(chests_in(@text))
+var is_damaged = reading_of(@text).is_damaged
+
+var ledger = Ledger(reading_of(@text).chests)
+pub var warns_of_damage = @is_damaged or is_warning_kept()
 
 pub fn latest(chest: Chest) -> Boards { @ledger.progress(chest.id).latest_boards(chest.pair) }
 
@@ -27,20 +35,43 @@ pub fn record(chest: Chest, boards: Boards) {
 
   // A tab that was frozen may not have heard of another's save.
   catch_up()
+  repair()
   @ledger.record(chest.id, boards, Clock.now())
   @slot.set(@ledger.chests)
   if @slot.has_failed { return }
   @text = Storage.get(:local, key)
+  @is_damaged = false
   @ledger = Ledger(@ledger.chests)
+}
+
+pub fn dismiss_warning() {
+  catch_up()
+  @warns_of_damage = false
+  _ = Storage.set(:local, warning_key, none)
+  repair()
+}
+
+// Sets damaged text aside and saves what was kept of it, so the same damage isn't found again.
+fn repair() {
+  if not @is_damaged { return }
+  if @warns_of_damage { _ = Storage.set(:local, warning_key, "yes") }
+  if not Storage.set(:local, unread_key, @text) { return }
+  if Storage.set(:local, key, json.encode(@ledger.chests)) { catch_up() }
 }
 
 fn catch_up() {
   now = Storage.get(:local, key)
-  if now == @text { return }
-  @text = now
-  @ledger.catch_up(chests_in(now))
+  if now != @text {
+    reading = reading_of(now)
+    @text = now
+    @is_damaged = reading.is_damaged
+    @warns_of_damage = reading.is_damaged
+    @ledger.catch_up(reading.chests)
+  }
+
+  if not @is_damaged { @warns_of_damage = is_warning_kept() }
 }
 
-fn chests_in(text: Str?) -> Map<Text, Progress> {
-  json.try_decode<Map<Text, Progress>>(text else "") else Map()
-}
+fn is_warning_kept() -> Bool { Storage.get(:local, warning_key) is not none }
+
+fn reading_of(text: Str?) -> Reading { read_save(text else return Reading {}) }

@@ -1,0 +1,60 @@
+import ./chest { Chest, shelf }
+import ./letter { Letter }
+import ./link { pack }
+import ./offer { find_offer }
+
+fn solved(chest: Chest) -> Progress {
+  layout = (find_offer(chest.pair) else panic("it has a match")).best.layout()
+  Progress { latest: layout, best: layout, moved_at: Moment.checked_from_ms(1_800_000_000_000) }
+}
+
+// Damage can turn the id "12" into either of the other two from the shelf.
+fn whole_save() -> Map<Text, Progress> {
+  link = pack(shelf[0].pair, Letter { from: "Ada", message: "Tea at four?" })
+  chests = [shelf[0], shelf[11], Chest { ..shelf[0], id: link }, shelf[1]]
+  Map.of(chests, chest => (chest.id, solved(chest)))
+}
+
+test "what the page has written reads back whole" {
+  expect read_save(json.encode(whole_save())) == Reading { chests: whole_save() }
+}
+
+test "changing or dropping any one character of an entry costs no other chest anything" {
+  set_time_limit(2m)
+  save = whole_save()
+  text = json.encode(save)
+  stray = each("", "\{", "}", `"`, "1")
+  for victim, progress in save {
+    entry = "\"{victim}\":{json.encode(progress)}"
+    start = text.find_bytes(entry) else panic("it was just written")
+
+    // The middle of a long entry is only more tiles.
+    for at in 0..entry.size {
+      if 70 <= at < entry.size - 70 and at % 17 != 0 { continue }
+      reading = read_save("{text[..start + at]}{stray}{text[start + at + 1..]}")
+      for id, whole in save {
+        if id != victim {
+          expect (victim, at, reading.chests.get(id)) == (victim, at, whole)
+        }
+      }
+    }
+  }
+}
+
+test "a save that's cut short keeps each entry before the cut" {
+  save = whole_save()
+  text = json.encode(save)
+  for size in 0..text.size by 23 {
+    reading = read_save(text[..size])
+    expect reading.is_damaged
+    for id, whole in save {
+      is_before = text[..size].contains("\"{id}\":{json.encode(whole)}")
+      expect reading.chests.get(id) == if is_before { some(whole) } else { none }
+    }
+  }
+}
+
+test "what's kept of any text isn't damaged when it's saved again" (pieces: List<Text>) {
+  kept = read_save(pieces.join(`"1":{"latest":`)).chests
+  expect read_save(json.encode(kept)) == Reading { chests: kept }
+}
