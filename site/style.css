@@ -24,7 +24,7 @@ body {
     var(--wall);
 }
 
-button:not(.primary, .plain, .link, .ghost), .button:not(.primary) {
+button:not(.primary, .plain, .link, .ghost, :where(#notices *)), .button:not(.primary) {
   background: var(--panel);
   box-shadow: inset 0 0 0 2px var(--panel-edge);
 
