@@ -1,6 +1,9 @@
 import json
 import test_tabs { BrowserTab, css, wait }
 import ./cell { from_sketch }
+import ./letter { Letter }
+import ./link { pack }
+import ./pictures { pair_from }
 import ./playing { drawn, is_chest_open, keys, open_first_chest, open_page, status_of }
 
 with test_tabs
@@ -161,4 +164,24 @@ test "a kept drawing that lies off the pad is left out" {
   tab.store(:session, "workpiece", "\{\"left\": {far}, \"right\": []}")
   tab.reload()
   expect tab.texts(css(".name")) == ["Mitten", "Swan"]
+}
+
+test "the workshop and a link give one result, whichever lock is which" {
+  set_time_limit(5m)
+  (one, other, result) = each(
+    ("####/##..", ".##/##./.#.", "30 squares, proven smallest"),
+    ("####/#...", "##./.#./.#./.##", "30 squares, proven smallest"),
+    ("#../#../###", "###./.###", "60 squares, best known"),
+  )
+
+  for (left, right) in [(one, other), (other, one)] {
+    tab = open_page("/#workshop", browser: left)
+    drawings = workbench.Workpiece { left: from_sketch(left), right: from_sketch(right) }
+    tab.store(:session, "workpiece", json.encode(drawings))
+    tab.reload()
+    wait(1s)
+    expect tab.texts(css(".result")) == ["Our match: {result}"]
+    tab.visit("/#{pack(pair_from(left, right), Letter { from: "", message: "Hi" })}")
+    expect tab.texts(css(".result")) == ["Our match: {result}"] and tab.count(css(".board")) == 2
+  }
 }
