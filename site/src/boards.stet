@@ -20,6 +20,8 @@ pub fn Pair.on(self, side: Side) -> read Shape {
   if side == :left { @left } else { @right }
 }
 
+pub fn Pair.swapped(self) -> Pair { Pair { left: @right, right: @left } }
+
 pub data Boards { left: Tiling, right: Tiling }
 
 // Tiles that nothing has checked yet, such as a search's guess or a saved game.

@@ -40,3 +40,11 @@ pub fn Findings.add_offer(edit self, offer: Offer) {
 }
 
 pub fn Findings.add_jammed(edit self, pair: Pair) { @jammed.add(pair) }
+
+// This holds after a longer search too, whichever way round that was asked for.
+pub proof fn is_known_either_way_round(findings: Findings, pair: Pair) {
+  claim match (findings.about(pair), findings.about(pair.swapped())) {
+    (:found(one), :found(other)) => one.verdict() == other.verdict()
+    (one, other) => one == other
+  }
+}

@@ -40,6 +40,14 @@ pub fn find_offer(pair: Pair, full_steps: Int = quick_steps) -> Offer? {
   none
 }
 
+// All that the player is told of an offer.
+pub spec fn Offer.verdict(self) -> (Int, Bool) { (@best.area(), @is_proven_smallest) }
+
+pub proof fn is_found_either_way_round(pair: Pair, steps: Int) {
+  claim find_offer(pair, full_steps: steps)?.verdict()
+    == find_offer(pair.swapped(), full_steps: steps)?.verdict()
+}
+
 // Searches for much longer, which may find a smaller match or prove this one the smallest.
 pub fn Offer.improved(self, full_steps: Int = patient_steps) -> Offer {
   claim result.best.pair() == @best.pair() and result.best.area() <= @best.area()

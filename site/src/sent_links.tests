@@ -10,8 +10,7 @@ import ./toy { Toy }
 
 // What the workshop has offered for each pair. A row is a left lock, which it begins by sketching,
 // and the columns are the right locks in the same order. "12" is a proven area, "40?" is a best
-// known one, and "-" wasn't offered. The table isn't symmetric, since the search begins on the
-// left.
+// known one, and "-" wasn't offered.
 //
 // If the search gets stronger, write its better results in. Never turn an area into a "-".
 const offers: Str = embed "golden/offers.txt"
@@ -39,12 +38,12 @@ test "the table has every tile that can be drawn, with the toys first" {
   expect locks.first_items(20) == Toy.all.map(toy => toy.shape())
 }
 
-test "the table has at least 170 of the 190 pairs of toys, each way round" {
+test "the table is the same each way round, and has at least 170 of the 190 pairs of toys" {
   var offered = 0
-  for left in 0..20 {
+  for left in 0..rows.size {
     for right in 0..left {
       expect listed(left, right) == listed(right, left)
-      if listed(left, right) != "-" { offered += 1 }
+      if left < 20 and listed(left, right) != "-" { offered += 1 }
     }
   }
 
