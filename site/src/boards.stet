@@ -22,6 +22,13 @@ pub fn Pair.on(self, side: Side) -> read Shape {
 
 pub fn Pair.swapped(self) -> Pair { Pair { left: @right, right: @left } }
 
+// The same two locks in an order of their own, whichever way round they came.
+pub fn Pair.in_order(self) -> Pair {
+  claim result == self or result == @swapped()
+
+  if (@left.size, @left.poses) <= (@right.size, @right.poses) { self } else { @swapped() }
+}
+
 pub data Boards { left: Tiling, right: Tiling }
 
 // Tiles that nothing has checked yet, such as a search's guess or a saved game.
@@ -46,6 +53,8 @@ pub fn Boards.on(self, side: Side) -> edit Tiling {
 }
 
 pub fn Boards.pair(self) -> Pair { Pair { left: @left.shape, right: @right.shape } }
+
+pub fn Boards.swapped(self) -> Boards { Boards { left: @right, right: @left } }
 
 pub fn Boards.layout(self) -> Layout { Layout { left: @left.tiles, right: @right.tiles } }
 
@@ -84,13 +93,40 @@ pub spec fn Pair.needs_at_least(self, area: Int) -> Bool {
   }
 }
 
+pub proof fn sides_have_one_area(boards: Boards) {
+  require boards.has_one_outline()
+  claim boards.left.covered.size == boards.right.covered.size
+
+  pigeonhole(boards.left.covered, cell => cell, boards.right.covered)
+  pigeonhole(boards.right.covered, cell => cell, boards.left.covered)
+}
+
+proof fn swapped_match_is_no_smaller(boards: Boards, pair: Pair, area: Int) {
+  require pair.needs_at_least(area)
+  require boards.has_one_outline() and boards.pair() == pair.swapped()
+  claim boards.area() >= area
+
+  sides_have_one_area(boards)
+  other = boards.swapped()
+  prove other.has_one_outline() and other.pair() == pair
+  prove other.area() >= area
+}
+
+pub proof fn swapping_keeps_the_least_area(pair: Pair, area: Int) {
+  require pair.needs_at_least(area)
+  claim every boards: Boards {
+    if boards.has_one_outline() and boards.pair() == pair.swapped() { boards.area() >= area }
+  } by {
+    swapped_match_is_no_smaller(boards, pair, area)
+  }
+}
+
 pub proof fn match_is_whole_tiles(boards: Boards) {
   require boards.has_one_outline()
   claim boards.area() % boards.left.shape.size == 0
   claim boards.area() % boards.right.shape.size == 0
 
-  pigeonhole(boards.left.covered, cell => cell, boards.right.covered)
-  pigeonhole(boards.right.covered, cell => cell, boards.left.covered)
+  sides_have_one_area(boards)
 }
 
 spec fn has_tile_on(tiling: Tiling, cell: Cell) -> Bool {

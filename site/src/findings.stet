@@ -4,6 +4,7 @@ import ./offer { Offer }
 
 pub type Finding = pending | found(Offer) | nothing
 
+// A pair is kept in its own order, so both ways round share one finding.
 pub type Findings { offers: Map<Pair, Offer>, jammed: Set<Pair> }
   // No pair is offered on the strength of another pair's match.
   claim every pair, offer in @offers { offer.best.pair() == pair }
@@ -22,24 +23,26 @@ pub fn Findings.new() -> Findings { Findings { offers: Map(), jammed: Set() } }
 
 pub fn Findings.about(self, pair: Pair) -> Finding {
   claim if result is :found(offer) {
-    offer.best.pair() == pair and @offers.get(pair) == offer
+    offer.best.pair() == pair
+      and @offers.get(pair.in_order()) is some(known)
+      and offer == known.facing(pair)
   } else {
-    not @offers.has(pair)
+    not @offers.has(pair.in_order())
   }
 
-  if @offers.get(pair) is some(offer) { return :found(offer) }
-  if @jammed.has(pair) { :nothing } else { :pending }
+  if @offers.get(pair.in_order()) is some(offer) { return :found(offer.facing(pair)) }
+  if @jammed.has(pair.in_order()) { :nothing } else { :pending }
 }
 
 pub fn Findings.add_offer(edit self, offer: Offer) {
-  claim @offers.get(offer.best.pair()) is some(now) and is_no_worse(now, offer)
+  claim @offers.get(offer.best.pair().in_order()) is some(now) and is_no_worse(now, offer)
 
-  pair = offer.best.pair()
+  pair = offer.best.pair().in_order()
   if @offers.get(pair) is some(known) and known.is_as_good_as(offer) { return }
-  @offers[pair] = offer
+  @offers[pair] = offer.facing(pair)
 }
 
-pub fn Findings.add_jammed(edit self, pair: Pair) { @jammed.add(pair) }
+pub fn Findings.add_jammed(edit self, pair: Pair) { @jammed.add(pair.in_order()) }
 
 // This holds after a longer search too, whichever way round that was asked for.
 pub proof fn is_known_either_way_round(findings: Findings, pair: Pair) {

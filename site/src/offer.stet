@@ -1,5 +1,7 @@
 // A pair of shapes that the page may offer, along with the match that it found for them.
-import ./boards { Boards, Layout, Pair, match_is_whole_tiles }
+import ./boards {
+  Boards, Layout, Pair, match_is_whole_tiles, sides_have_one_area, swapping_keeps_the_least_area,
+}
 import ./search { Outcome, Search }
 
 // The page looks for nothing larger than this.
@@ -19,9 +21,39 @@ pub fn Offer.is_as_good_as(self, other: Offer) -> Bool {
   @best.area() <= other.best.area() and (@is_proven_smallest or not other.is_proven_smallest)
 }
 
+// All that the player is told of an offer.
+pub spec fn Offer.verdict(self) -> (Int, Bool) { (@best.area(), @is_proven_smallest) }
+
+// The same offer, with its locks in the pair's order.
+pub fn Offer.facing(self, pair: Pair) -> Offer {
+  proved require pair == @best.pair() or pair == @best.pair().swapped()
+  claim result.best.pair() == pair and result.verdict() == @verdict()
+
+  if pair == @best.pair() { return self }
+  proof sides_have_one_area(@best)
+  proof if @is_proven_smallest { swapping_keeps_the_least_area(@best.pair(), @best.area()) }
+  Offer { ..self, best: @best.swapped() }
+}
+
+// A search begins with the left lock, and may fall short one way round but not the other. So it
+// tries both, in an order that doesn't depend on which lock is which.
+pub fn find_offer(pair: Pair, full_steps: Int = quick_steps) -> Offer? {
+  claim if result is some(offer) { offer.best.pair() == pair }
+
+  first = pair.in_order()
+  offer =
+    find_from_the_left(first, full_steps) else try find_from_the_left(first.swapped(), full_steps)
+  offer.facing(pair)
+}
+
+pub proof fn is_found_either_way_round(pair: Pair, steps: Int) {
+  claim find_offer(pair, full_steps: steps)?.verdict()
+    == find_offer(pair.swapped(), full_steps: steps)?.verdict()
+}
+
 // Tries each area in turn, from the smallest. Once one can't be ruled out, it only makes narrow
 // searches, and what it finds is merely the best known.
-pub fn find_offer(pair: Pair, full_steps: Int = quick_steps) -> Offer? {
+fn find_from_the_left(pair: Pair, full_steps: Int) -> Offer? {
   claim if result is some(offer) { offer.best.pair() == pair }
 
   var steps = full_steps
@@ -38,14 +70,6 @@ pub fn find_offer(pair: Pair, full_steps: Int = quick_steps) -> Offer? {
   }
 
   none
-}
-
-// All that the player is told of an offer.
-pub spec fn Offer.verdict(self) -> (Int, Bool) { (@best.area(), @is_proven_smallest) }
-
-pub proof fn is_found_either_way_round(pair: Pair, steps: Int) {
-  claim find_offer(pair, full_steps: steps)?.verdict()
-    == find_offer(pair.swapped(), full_steps: steps)?.verdict()
 }
 
 // Searches for much longer, which may find a smaller match or prove this one the smallest.

@@ -13,7 +13,8 @@ expect verdict(:hammer, :star) == (20, true)
 expect verdict(:stick, :stairs) == (30, true)
 
 test "shapes with no common outline aren't offered" {
-  expect verdict(:block, :star) is none
+  set_time_limit(3m)
+  expect verdict(:block, :star) is none and verdict(:star, :block) is none
   expect verdict(:cup, :star) is none
 }
 

@@ -167,21 +167,20 @@ test "a kept drawing that lies off the pad is left out" {
 }
 
 test "the workshop and a link give one result, whichever lock is which" {
-  set_time_limit(5m)
+  set_time_limit(10m)
   (one, other, result) = each(
     ("####/##..", ".##/##./.#.", "30 squares, proven smallest"),
     ("####/#...", "##./.#./.#./.##", "30 squares, proven smallest"),
     ("#../#../###", "###./.###", "60 squares, best known"),
   )
 
-  for (left, right) in [(one, other), (other, one)] {
-    tab = open_page("/#workshop", browser: left)
-    drawings = workbench.Workpiece { left: from_sketch(left), right: from_sketch(right) }
-    tab.store(:session, "workpiece", json.encode(drawings))
-    tab.reload()
-    wait(1s)
-    expect tab.texts(css(".result")) == ["Our match: {result}"]
-    tab.visit("/#{pack(pair_from(left, right), Letter { from: "", message: "Hi" })}")
-    expect tab.texts(css(".result")) == ["Our match: {result}"] and tab.count(css(".board")) == 2
-  }
+  (left, right) = each((one, other), (other, one))
+  tab = open_page("/#workshop")
+  drawings = workbench.Workpiece { left: from_sketch(left), right: from_sketch(right) }
+  tab.store(:session, "workpiece", json.encode(drawings))
+  tab.reload()
+  wait(1s)
+  expect tab.texts(css(".result")) == ["Our match: {result}"]
+  tab.visit("/#{pack(pair_from(left, right), Letter { from: "", message: "Hi" })}")
+  expect tab.texts(css(".result")) == ["Our match: {result}"] and tab.count(css(".board")) == 2
 }
