@@ -34,7 +34,7 @@ fn search_for_longer(tab: BrowserTab) {
   wait(1s)
 }
 
-test "beating the page's match earns the rainbow, until the page catches up"
+test "beating the page's match earns the rainbow, which is kept when the page catches up"
     with test_tabs, Effort = LessEffort {} {
   smallest = match_of(beatable())
   tab = open_solved(smallest, smallest)
@@ -45,18 +45,22 @@ test "beating the page's match earns the rainbow, until the page catches up"
 
   search_for_longer(tab)
   expect tab.texts(css(".result")) == ["Our match: 18 squares, proven smallest"]
-  expect status_of(tab) == "A match of 18 squares wins the gold ribbon! None is smaller."
-  expect tab.texts(css(".earned")) == ["Gold 18 squares"] and tab.count(css(".ribbon-rainbow")) == 0
+  expect status_of(tab) == "A match of 18 squares wins the rainbow ribbon! None is smaller."
+  expect tab.texts(css(".earned")) == ["Rainbow under 24"]
+  expect tab.count(css(".stage .ribbon-rainbow")) == 1
 }
 
-test "a gold match turns silver if a longer search finds a smaller one"
+test "a gold match stays gold if a longer search finds a smaller one"
     with test_tabs, Effort = LessEffort {} {
   larger = match_of(beatable(), full_steps: 0)
   tab = open_solved(larger, larger)
   expect status_of(tab) == "A match of 24 squares wins the gold ribbon! We know of none smaller."
   search_for_longer(tab)
-  expect status_of(tab) == "A match of 24 squares wins the silver ribbon! There's a smaller one."
-  expect tab.texts(css(".earned, .your-best")) == ["Silver up to 36", "Your best: 24 squares"]
+  expect tab.texts(css(".result")) == ["Our match: 18 squares, proven smallest"]
+  expect status_of(tab) == "A match of 24 squares wins the gold ribbon! There's a smaller one."
+  expect tab.texts(css(".earned, .your-best")) == ["Gold 24 squares", "Your best: 24 squares"]
+  expect tab.texts(css(".prizes li"))
+    == ["Rainbow under 24", "Gold 24 squares", "Silver up to 48", "Bronze any size"]
 }
 
 test "the page doesn't say that it knows of none smaller than the player's own best"
