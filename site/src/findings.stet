@@ -1,6 +1,7 @@
 // What the search has found so far for each pair. Searches overlap, and may end in any order.
-import ./boards { Pair }
+import ./boards { Boards, Pair }
 import ./offer { Offer }
+import ./ribbon { ribbon_for }
 
 pub type Finding = pending | found(Offer) | nothing
 
@@ -12,6 +13,13 @@ pub type Findings { offers: Map<Pair, Offer>, jammed: Set<Pair> }
   claim every method {
     every pair, before in old @offers {
       @offers.get(pair) is some(now) and is_no_worse(now, before)
+    }
+  }
+  // Whatever is found later, and by whatever search, every match goes on earning the same ribbon.
+  claim every method {
+    every pair, before in old @offers {
+      @offers.get(pair) is some(now)
+        and every boards: Boards { ribbon_for(boards, now) == ribbon_for(boards, before) }
     }
   }
 

@@ -5,6 +5,7 @@ import ./letter { Letter }
 import ./link { pack, unpack }
 import ./offer { find_offer }
 import ./polyominoes { drawable_tiles }
+import ./ribbon { ribbon_for }
 import ./shape { Shape }
 import ./toy { Toy }
 
@@ -12,7 +13,9 @@ import ./toy { Toy }
 // and the columns are the right locks in the same order. "12" is a proven area, "40?" is a best
 // known one, and "-" wasn't offered.
 //
-// If the search gets stronger, write its better results in. Never turn an area into a "-".
+// An area is also what gold takes, and a won ribbon is worked out afresh at each visit. So never
+// change one: a smaller area would lower ribbons, and a "-" would jam links. A stronger search may
+// only fill in a "-" or take off a "?". Anything smaller has to come from the longer search.
 const offers: Str = embed "golden/offers.txt"
 
 const rows: List<List<Text>> = offers.lines().map(line => line.words().map(word => Text(word)))
@@ -28,6 +31,7 @@ fn opened_by_a_friend(pair: Pair) -> Text {
   chest = unpack(link) else return "unreadable"
   expect chest.pair == pair
   offer = find_offer(chest.pair) else return "-"
+  expect ribbon_for(offer.best, offer) == :gold
   "{offer.best.area()}{if offer.is_proven_smallest { "" } else { "?" }}"
 }
 
