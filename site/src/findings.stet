@@ -46,8 +46,8 @@ pub fn Findings.add_offer(edit self, offer: Offer) {
   claim @offers.get(offer.best.pair().in_order()) is some(now) and is_no_worse(now, offer)
 
   pair = offer.best.pair().in_order()
-  if @offers.get(pair) is some(known) and known.is_as_good_as(offer) { return }
-  @offers[pair] = offer.facing(pair)
+  found = offer.facing(pair)
+  @offers[pair] = if @offers.get(pair) is some(known) { known.updated_by(found) } else { found }
 }
 
 pub fn Findings.add_jammed(edit self, pair: Pair) { @jammed.add(pair.in_order()) }

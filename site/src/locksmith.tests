@@ -63,6 +63,18 @@ test "a gold match stays gold if a longer search finds a smaller one"
     == ["Rainbow under 24", "Gold 24 squares", "Silver up to 48", "Bronze any size"]
 }
 
+test "after a longer search, Peek shows the smaller match, and a reload keeps the ribbon"
+    with test_tabs, Effort = LessEffort {} {
+  larger = match_of(beatable(), full_steps: 0)
+  tab = open_solved(larger, larger)
+  search_for_longer(tab)
+  tab.click("Peek")
+  expect tab.count(css("dialog .side-left .stud")) == 18
+  tab.reload()
+  wait(1s)
+  expect tab.texts(css(".earned")) == ["Gold 24 squares"]
+}
+
 test "the page doesn't say that it knows of none smaller than the player's own best"
     with test_tabs, Effort = LessEffort {} {
   tab = open_solved(match_of(beatable(), full_steps: 0), match_of(beatable()))

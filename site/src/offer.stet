@@ -13,16 +13,32 @@ pub const patient_steps = 400_000
 const narrow_steps = 100_000
 const narrow_steps_per_try = 20_000
 
-pub type Offer { pub readonly best: Boards, pub readonly is_proven_smallest: Bool }
-  claim @best.has_one_outline()
+// Ribbons go by `first_area`, which is what the pair's first search found.
+pub type Offer {
+  pub readonly best: Boards,
+  pub readonly is_proven_smallest: Bool,
+  pub readonly first_area: Int,
+}
+  claim @best.has_one_outline() and @best.area() <= @first_area
   claim if @is_proven_smallest { @best.pair().needs_at_least(@best.area()) }
 
 pub fn Offer.is_as_good_as(self, other: Offer) -> Bool {
   @best.area() <= other.best.area() and (@is_proven_smallest or not other.is_proven_smallest)
 }
 
+// Takes a later search's match and label, if they're better.
+pub fn Offer.updated_by(self, later: Offer) -> Offer {
+  proved require later.best.pair() == @best.pair()
+  claim result.best.pair() == @best.pair() and result.first_area == @first_area
+  claim result.is_as_good_as(self) and result.is_as_good_as(later)
+
+  if @is_as_good_as(later) { self } else { Offer { ..later, first_area: @first_area } }
+}
+
 // All that the player is told of an offer.
-pub spec fn Offer.verdict(self) -> (Int, Bool) { (@best.area(), @is_proven_smallest) }
+pub spec fn Offer.verdict(self) -> (Int, Bool, Int) {
+  (@best.area(), @is_proven_smallest, @first_area)
+}
 
 // The same offer, with its locks in the pair's order.
 pub fn Offer.facing(self, pair: Pair) -> Offer {
@@ -38,7 +54,9 @@ pub fn Offer.facing(self, pair: Pair) -> Offer {
 // A search begins with the left lock, and may fall short one way round but not the other. So it
 // tries both, in an order that doesn't depend on which lock is which.
 pub fn find_offer(pair: Pair, full_steps: Int = quick_steps) -> Offer? {
-  claim if result is some(offer) { offer.best.pair() == pair }
+  claim if result is some(offer) {
+    offer.best.pair() == pair and offer.first_area == offer.best.area()
+  }
 
   first = pair.in_order()
   offer =
@@ -54,7 +72,9 @@ pub proof fn is_found_either_way_round(pair: Pair, steps: Int) {
 // Tries each area in turn, from the smallest. Once one can't be ruled out, it only makes narrow
 // searches, and what it finds is merely the best known.
 fn find_from_the_left(pair: Pair, full_steps: Int) -> Offer? {
-  claim if result is some(offer) { offer.best.pair() == pair }
+  claim if result is some(offer) {
+    offer.best.pair() == pair and offer.first_area == offer.best.area()
+  }
 
   var steps = full_steps
   for area in 1..=max_area {
@@ -75,9 +95,9 @@ fn find_from_the_left(pair: Pair, full_steps: Int) -> Offer? {
 // Searches for much longer, which may find a smaller match or prove this one the smallest.
 pub fn Offer.improved(self, full_steps: Int = patient_steps) -> Offer {
   claim result.best.pair() == @best.pair() and result.best.area() <= @best.area()
+  claim result.first_area == @first_area
 
-  again = find_offer(@best.pair(), full_steps: full_steps) else return self
-  if again.best.area() <= @best.area() { again } else { self }
+  @updated_by(find_offer(@best.pair(), full_steps: full_steps) else return self)
 }
 
 fn is_whole_tiles(pair: Pair, area: Int) -> Bool {
@@ -96,7 +116,7 @@ fn checked(pair: Pair, layout: Layout, least_area: Int) -> Offer? {
 
   best = Boards(pair, layout: layout.centered())
   if not best.is_match() { return none }
-  Offer { best, is_proven_smallest: best.area() <= least_area }
+  Offer { best, is_proven_smallest: best.area() <= least_area, first_area: best.area() }
 }
 
 fn narrow_search(pair: Pair, least_area: Int) -> Layout? {

@@ -5,7 +5,7 @@ import ./cell { bounds }
 import ./locksmith
 import ./offer { Offer }
 import ./paths { unit }
-import ./ribbon { Ribbon, ribbon_for, silver_limit }
+import ./ribbon { Ribbon, is_listed, ribbon_for, silver_limit }
 import ./ribbon_view { Rosette }
 import ./tile_view { Brick }
 import ./tiling { Tiling }
@@ -16,7 +16,7 @@ pub view Prizes(offer: Offer, best: Boards?, on.restore: Boards) {
 
   <section class="prizes" aria-label="Ribbons">
     <ul>
-      for ribbon in Ribbon.all.reversed() if ribbon != :rainbow or not offer.is_proven_smallest {
+      for ribbon in Ribbon.all.reversed() if is_listed(ribbon, offer) {
         <li class.earned={@earned == ribbon}>
           <Rosette ribbon={ribbon}/>
           <span><b>{ribbon.label}</b>" {requirement(ribbon, offer)}"</span>
@@ -42,8 +42,8 @@ pub view Prizes(offer: Offer, best: Boards?, on.restore: Boards) {
 
 fn requirement(ribbon: Ribbon, offer: Offer) -> Text {
   match ribbon {
-    :rainbow => "under {offer.best.area()}"
-    :gold => squares(offer.best.area())
+    :rainbow => "under {offer.first_area}"
+    :gold => squares(offer.first_area)
     :silver => "up to {silver_limit(offer)}"
     :bronze => "any size"
   }

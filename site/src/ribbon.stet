@@ -1,4 +1,4 @@
-// What a match earns, by how its area compares with the page's own.
+// What a match earns, by how its area compares with the first that the page found.
 import ./boards { Boards }
 import ./offer { Offer }
 
@@ -10,24 +10,28 @@ pub table Ribbon | label: Str {
   rainbow        | "Rainbow"
 }
 
-pub fn silver_limit(offer: Offer) -> Int { 2 * offer.best.area() }
+pub fn silver_limit(offer: Offer) -> Int { 2 * offer.first_area }
+
+pub fn is_listed(ribbon: Ribbon, offer: Offer) -> Bool {
+  ribbon != :rainbow or not offer.is_proven_smallest or offer.best.area() < offer.first_area
+}
 
 pub fn ribbon_for(boards: Boards, offer: Offer) -> Ribbon? {
   claim (result is not none) == boards.has_one_outline()
-  claim if result is some(ribbon) { (ribbon == :gold) == (boards.area() == offer.best.area()) }
-  claim if result is some(ribbon) { (ribbon == :rainbow) == (boards.area() < offer.best.area()) }
+  claim if result is some(ribbon) { (ribbon == :gold) == (boards.area() == offer.first_area) }
+  claim if result is some(ribbon) { (ribbon == :rainbow) == (boards.area() < offer.first_area) }
   claim if result is some(ribbon) {
-    (ribbon == :bronze) == (boards.area() > 2 * offer.best.area())
+    (ribbon == :bronze) == (boards.area() > 2 * offer.first_area)
   }
 
-  // Nobody can beat a result that the page calls proven.
-  claim if offer.is_proven_smallest and boards.pair() == offer.best.pair() {
-    result != some(:rainbow)
+  // No match earns a ribbon that's left off the list.
+  claim if result is some(ribbon) and boards.pair() == offer.best.pair() {
+    is_listed(ribbon, offer)
   }
 
   if not boards.is_match() { return none }
-  if boards.area() < offer.best.area() { return :rainbow }
-  if boards.area() == offer.best.area() { return :gold }
+  if boards.area() < offer.first_area { return :rainbow }
+  if boards.area() == offer.first_area { return :gold }
   if boards.area() <= silver_limit(offer) { :silver } else { :bronze }
 }
 
