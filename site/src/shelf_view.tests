@@ -30,3 +30,14 @@ test "the shelf draws each chest's two tiles" {
   expect drawn(tab, "#chest-8 .side-left .stud") == from_sketch("##/#")
   expect drawn(tab, "#chest-8 .side-right .stud") == from_sketch(".#/###/.#")
 }
+
+test "chest 12 is proven smallest without a press, and lists no rainbow" {
+  tab = open_page("/#12")
+  for _ in 0..2 {
+    expect tab.texts(css(".result")) == ["Our match: 30 squares, proven smallest"]
+    expect tab.texts(css(".prizes li")) == ["Gold 30 squares", "Silver up to 60", "Bronze any size"]
+    expect not tab.is_visible("Search for a smaller one")
+    tab.reload()
+    wait(1s)
+  }
+}
