@@ -1,5 +1,6 @@
 import test_tabs { BrowserTab, css, wait }
 import ./boards { Boards }
+import ./chest { shelf }
 import ./letter { Letter }
 import ./link { pack }
 import ./pictures { pair_from, pair_of }
@@ -99,6 +100,24 @@ test "a longer search that can't start says so, and can be tried again"
   search_for_longer(tab)
   expect not tab.has_text(css(".prizes"), "A longer search couldn't settle it.")
   expect tab.is_visible("The search couldn't start.") and tab.is_enabled("Search for a smaller one")
+}
+
+fn expect_a_proven_shelf() {
+  tab = open_page("/#workshop")
+  for chest in shelf {
+    tab.visit("/#{chest.id}")
+    expect (chest.id, tab.has_text(css(".result"), "proven smallest")) == (chest.id, true)
+  }
+}
+
+test "every chest on the shelf is proven unasked, though its first search fell short"
+    with test_tabs, Effort = LessEffort {} {
+  expect_a_proven_shelf()
+}
+
+test "every chest on the shelf is proven unasked, though no worker will start"
+    with test_tabs, Effort = LessEffort { has_worker: false } {
+  expect_a_proven_shelf()
 }
 
 // sent_links.tests takes it that the page searches with the default steps.
