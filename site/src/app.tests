@@ -1,12 +1,13 @@
-import test_tabs { css }
-import ./playing { open_first_chest, open_page }
+import test_tabs { css, wait }
+import ./playing { link_to, open_first_chest, open_page, unsettled }
 
 with test_tabs
 
 test "each screen fits a phone and a tablet" {
   tab = open_page("/")
-  for address in ["/#12", "/#workshop"] {
+  for address in ["/#12", "/#{link_to(unsettled())}", "/#workshop"] {
     tab.visit(address)
+    wait(1s)
     for width in [340, 660, 1080] {
       tab.resize(width, 700)
       expect not tab.overflows_horizontally(css("html"))

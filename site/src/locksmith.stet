@@ -47,6 +47,15 @@ pub fn improve(offer: Offer) {
   @known.add_offer(improved)
 }
 
+// This is for a pair whose longer search is known to be short, so that it can do without a worker.
+pub fn settle(pair: Pair) {
+  :found(offer) = finding(pair) else return
+  if offer.is_proven_smallest { return }
+  await improve(offer) catch NoWorker(_) {
+    @known.add_offer(offer.improved(full_steps: Effort.longer_steps()))
+  }
+}
+
 // Gives none if the browser won't start a worker.
 fn in_worker<R: Owned + Copy>(search: pure fn() -> R uses nothing) -> R? {
   if Effort.may_use_worker() { await worker.run(search) } else { none }

@@ -1,10 +1,8 @@
 import test_tabs { BrowserTab, css, wait }
 import ./boards { Boards }
 import ./chest { shelf }
-import ./letter { Letter }
-import ./link { pack }
 import ./pictures { pair_from, pair_of }
-import ./playing { open_page, open_with_save, status_of }
+import ./playing { link_to, open_page, open_with_save, status_of, unsettled }
 import ./progress { Progress }
 
 data LessEffort { longer: Int = patient_steps, has_worker: Bool = true }
@@ -16,8 +14,6 @@ LessEffort is Effort {
 
   fn may_use_worker(self) -> Bool { @has_worker }
 }
-
-fn link_to(pair: Pair) -> Text { pack(pair, Letter { from: "Ada", message: "Tea at four?" }) }
 
 // These tiles have a match of 18 squares, but a search with no full steps only finds one of 24.
 fn beatable() -> Pair { pair_from("##../.###/...#", "##../.##./..##") }
@@ -96,7 +92,7 @@ test "a result that a longer search can't settle stays best known"
 
 test "a longer search that can't start says so, and can be tried again"
     with test_tabs, Effort = LessEffort { has_worker: false } {
-  tab = open_page("/#12")
+  tab = open_page("/#{link_to(unsettled())}")
   search_for_longer(tab)
   expect not tab.has_text(css(".prizes"), "A longer search couldn't settle it.")
   expect tab.is_visible("The search couldn't start.") and tab.is_enabled("Search for a smaller one")

@@ -1,8 +1,11 @@
 // Helpers that play the page, and read its drawings back.
 import json
 import test_tabs { BrowserTab, css, open_tab, wait }
-import ./boards { Side }
+import ./boards { Pair, Side }
 import ./cell { Cell }
+import ./letter { Letter }
+import ./link { pack }
+import ./pictures { pair_from }
 import ./progress { Progress }
 
 // Opens the page, and waits for its searches.
@@ -11,6 +14,11 @@ pub fn open_page(address: Str, browser: Str = "tab") -> BrowserTab {
   wait(1s)
   tab
 }
+
+pub fn link_to(pair: Pair) -> Text { pack(pair, Letter { from: "Ada", message: "Tea at four?" }) }
+
+// These aren't on the shelf. Their 36 squares are only the best known, until a longer search.
+pub fn unsettled() -> Pair { pair_from("###./.###", "##../.##./..##") }
 
 // Opens a chest that has been played before.
 pub fn open_with_save(id: Str, progress: Progress) -> BrowserTab {

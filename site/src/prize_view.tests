@@ -1,9 +1,9 @@
 import test_tabs { css, wait }
 import ./cell { to_sketch }
 import ./offer { find_offer }
-import ./pictures { pair_of }
 import ./playing {
-  drawn, is_chest_open, keys, open_first_chest, open_page, open_with_save, status_of,
+  drawn, is_chest_open, keys, link_to, open_first_chest, open_page, open_with_save, status_of,
+  unsettled,
 }
 import ./progress { Progress }
 
@@ -46,28 +46,28 @@ test "the page's outline can be seen only after the chest has been opened" {
 }
 
 test "a result is labeled best known until a longer search has proved it" {
-  tab = open_page("/#12")
-  expect tab.texts(css(".result")) == ["Our match: 30 squares, best known"]
-  expect tab.texts(css(".prizes li"))[0] == "Rainbow under 30"
+  tab = open_page("/#{link_to(unsettled())}")
+  expect tab.texts(css(".result")) == ["Our match: 36 squares, best known"]
+  expect tab.texts(css(".prizes li"))[0] == "Rainbow under 36"
   tab.click("Search for a smaller one")
   wait(1s)
-  expect tab.texts(css(".result")) == ["Our match: 30 squares, proven smallest"]
-  expect tab.texts(css(".prizes li"))[0] == "Gold 30 squares"
+  expect tab.texts(css(".result")) == ["Our match: 36 squares, proven smallest"]
+  expect tab.texts(css(".prizes li"))[0] == "Gold 36 squares"
 }
 
 test "a gold match is only called the smallest once that's proved" {
-  offer = find_offer(pair_of(:bracket, :stairs)) else panic("they have a match")
-  tab = open_with_save("12", Progress { latest: offer.best.layout() })
-  expect status_of(tab) == "A match of 30 squares wins the gold ribbon! We know of none smaller."
+  offer = find_offer(unsettled()) else panic("they have a match")
+  tab = open_with_save(link_to(unsettled()), Progress { latest: offer.best.layout() })
+  expect status_of(tab) == "A match of 36 squares wins the gold ribbon! We know of none smaller."
   tab.click("Search for a smaller one")
   wait(1s)
-  expect status_of(tab) == "A match of 30 squares wins the gold ribbon! None is smaller."
+  expect status_of(tab) == "A match of 36 squares wins the gold ribbon! None is smaller."
 }
 
 // These areas were checked with a separate program.
-test "the other chests show their proven areas" {
+test "the chests show their proven areas" {
   tab = open_page("/")
-  for i, area in [6, 8, 8, 8, 8, 10, 10, 15, 16, 20, 30] {
+  for i, area in [6, 8, 8, 8, 8, 10, 10, 15, 16, 20, 30, 30] {
     tab.click(css(".shelf a", text: "{i + 1}"))
     expect tab.texts(css(".result")) == ["Our match: {area} squares, proven smallest"]
   }

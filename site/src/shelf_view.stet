@@ -9,8 +9,10 @@ import ./saves
 import ./tile_view { TileIcon }
 import ./toy { name_of }
 
+// Every chest is made playable before any gets a longer search.
 task examine_the_shelf {
   for chest in shelf { await locksmith.examine(chest.pair) }
+  for chest in shelf { await locksmith.settle(chest.pair) }
 }
 
 // A chest's place stays empty until a match has been found for it.
