@@ -7,7 +7,8 @@ import ./route { route_for }
 // It's damaged if anything in the text had to be left out.
 pub data Reading { chests: Map<Text, Progress> = Map(), is_damaged: Bool = false }
 
-pub fn read_save(text: Str) -> Reading {
+// An entry that's just as it is in `checked` needn't pass the rules again, which is the slow part.
+pub fn read_save(text: Str, checked: Map<Text, Progress> = Map()) -> Reading {
   save = json.parse(text) catch _ { return salvaged(text) }
   entries = save.root().as_object() else return salvaged(text)
   var reading = Reading {}
@@ -17,7 +18,8 @@ pub fn read_save(text: Str) -> Reading {
       continue
     }
 
-    kept = within_the_rules(entry.name, progress)
+    is_checked = checked.get(entry.name) == progress
+    kept = if is_checked { progress } else { within_the_rules(entry.name, progress) }
     if kept != progress or not has_every_part(entry.value) { reading.is_damaged = true }
     reading.chests[entry.name] = kept
   }

@@ -41,6 +41,13 @@ test "changing or dropping any one character of an entry costs no other chest an
   }
 }
 
+test "an entry that has changed since it was checked has to pass the rules again" {
+  var changed = whole_save()
+  changed["2"] = solved(shelf[0])
+  reading = read_save(json.encode(changed), checked: whole_save())
+  expect reading.is_damaged and reading == read_save(json.encode(changed))
+}
+
 test "a save that's cut short keeps each entry before the cut" {
   save = whole_save()
   text = json.encode(save)

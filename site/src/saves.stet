@@ -20,10 +20,10 @@ live other_tabs = storage.watch(key, on.outside_change: catch_up())
 
 // What was in storage when this tab last looked.
 var text = Storage.get(:local, key)
-var is_damaged = reading_of(@text).is_damaged
+var reading = reading_of(@text, Map())
 
-var ledger = Ledger(reading_of(@text).chests)
-pub var warns_of_damage = @is_damaged or is_warning_kept()
+var ledger = Ledger(@reading.chests)
+pub var warns_of_damage = @reading.is_damaged or is_warning_kept()
 
 pub fn latest(chest: Chest) -> Boards { @ledger.progress(chest.id).latest_boards(chest.pair) }
 
@@ -40,7 +40,7 @@ pub fn record(chest: Chest, boards: Boards) {
   @slot.set(@ledger.chests)
   if @slot.has_failed { return }
   @text = Storage.get(:local, key)
-  @is_damaged = false
+  @reading = Reading { chests: @ledger.chests }
   @ledger = Ledger(@ledger.chests)
 }
 
@@ -53,7 +53,7 @@ pub fn dismiss_warning() {
 
 // Sets damaged text aside and saves what was kept of it, so the same damage isn't found again.
 fn repair() {
-  if not @is_damaged { return }
+  if not @reading.is_damaged { return }
   if @warns_of_damage { _ = Storage.set(:local, warning_key, "yes") }
   if not Storage.set(:local, unread_key, @text) { return }
   if Storage.set(:local, key, json.encode(@ledger.chests)) { catch_up() }
@@ -62,16 +62,17 @@ fn repair() {
 fn catch_up() {
   now = Storage.get(:local, key)
   if now != @text {
-    reading = reading_of(now)
     @text = now
-    @is_damaged = reading.is_damaged
-    @warns_of_damage = reading.is_damaged
-    @ledger.catch_up(reading.chests)
+    @reading = reading_of(now, @reading.chests)
+    @warns_of_damage = @reading.is_damaged
+    @ledger.catch_up(@reading.chests)
   }
 
-  if not @is_damaged { @warns_of_damage = is_warning_kept() }
+  if not @reading.is_damaged { @warns_of_damage = is_warning_kept() }
 }
 
 fn is_warning_kept() -> Bool { Storage.get(:local, warning_key) is not none }
 
-fn reading_of(text: Str?) -> Reading { read_save(text else return Reading {}) }
+fn reading_of(text: Str?, checked: Map<Text, Progress>) -> Reading {
+  read_save(text else return Reading {}, checked: checked)
+}
