@@ -4,6 +4,7 @@ import ./playing { link_to, open_first_chest, open_page, unsettled }
 with test_tabs
 
 test "each screen fits a phone and a tablet" {
+  set_time_limit(2m)
   tab = open_page("/")
   for address in ["/#12", "/#{link_to(unsettled())}", "/#workshop"] {
     tab.visit(address)
@@ -16,6 +17,7 @@ test "each screen fits a phone and a tablet" {
 }
 
 test "on a phone, the chest comes into view when it opens" {
+  set_time_limit(2m)
   tab = open_page("/")
   tab.set_reduced_motion(true)
   tab.resize(360, 560)

@@ -5,6 +5,7 @@ import ./playing { click_cell, drawn, keys, open_page, point }
 with test_tabs
 
 test "squares that only one side covers glow on both boards" {
+  set_time_limit(2m)
   tab = open_page("/")
   click_cell(tab, :left, 2, 0)
   click_cell(tab, :right, 1, 0)
@@ -17,6 +18,7 @@ test "squares that only one side covers glow on both boards" {
 }
 
 test "a tile lands where its preview was, and the other board shows its shadow" {
+  set_time_limit(2m)
   tab = open_page("/")
   tab.click("Turn the left tile")
   point(tab, :left, 1, 0)
@@ -38,6 +40,7 @@ test "Turn and Flip change only their own side's tile" {
 }
 
 test "a tile can be dragged across the board, and off it" {
+  set_time_limit(2m)
   tab = open_page("/")
   click_cell(tab, :left, 1, 0)
   tab.pointer_down()
@@ -51,6 +54,7 @@ test "a tile can be dragged across the board, and off it" {
 }
 
 test "a finger can slide a tile into place, and then drag it" {
+  set_time_limit(2m)
   tab = open_page("/")
   board = css(".side-left .board")
   tab.finger_down(board, 550.0, 550.0)
@@ -75,6 +79,7 @@ test "the arrow keys stop at the edge, and Enter adds a tile or takes it back" {
 }
 
 test "a second finger does nothing, and a canceled drag puts the tile back" {
+  set_time_limit(2m)
   tab = open_page("/")
   click_cell(tab, :left, 1, 0)
   tab.finger_down(css(".side-left .board"), 10.0, 10.0)

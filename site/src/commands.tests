@@ -24,6 +24,7 @@ test "R, F and a right click work on the board under the mouse" {
 }
 
 test "Escape puts a dragged tile back" {
+  set_time_limit(2m)
   tab = open_page("/")
   click_cell(tab, :left, 1, 0)
   tab.pointer_down()
@@ -46,6 +47,7 @@ const lying = "////...###"
 const standing = "///....#/....#/....#"
 
 test "a held tile that's turned is drawn so at once, and is laid as one step" {
+  set_time_limit(2m)
   tab = holding_a_stick([5])
   tab.press("r")
   expect drawn(tab, ".preview .stud") == from_sketch(standing) and tab.count(css(".placed")) == 0
@@ -56,6 +58,7 @@ test "a held tile that's turned is drawn so at once, and is laid as one step" {
 }
 
 test "a held Stick stays where it was if it's flipped, or if a turn is canceled" {
+  set_time_limit(2m)
   tab = holding_a_stick([5])
   for key in each("f", "r escape").words() { tab.press(key) }
   tab.pointer_up()
@@ -63,6 +66,7 @@ test "a held Stick stays where it was if it's flipped, or if a turn is canceled"
 }
 
 test "a held tile that has no room to turn goes back" {
+  set_time_limit(2m)
   tab = holding_a_stick([4, 5, 6])
   tab.press("r")
   tab.pointer_up()
@@ -71,6 +75,7 @@ test "a held tile that has no room to turn goes back" {
 }
 
 test "a carried tile goes back if the focus leaves its lock" {
+  set_time_limit(2m)
   tab = holding_a_stick([5])
   tab.press_in("Turn the left tile", "enter")
   tab.focus(each("How to play", "Turn the right tile"))

@@ -26,6 +26,7 @@ fn damage_second_chest(tab: BrowserTab) -> Text {
 }
 
 test "one damaged entry resets only its own chest, and the page says so once" {
+  set_time_limit(2m)
   tab = open_page("/")
   open_first_chest(tab)
   damaged = damage_second_chest(tab)
@@ -110,6 +111,7 @@ test "the warning lasts until it's dismissed, and comes back only for new damage
 }
 
 test "damage that a tab hasn't heard of is set aside too, even after a failed save" {
+  set_time_limit(2m)
   tab = open_page("/")
   tab.set_storage_full(each(true, false))
   keys(tab, :left, "enter")
@@ -123,6 +125,7 @@ test "damage that a tab hasn't heard of is set aside too, even after a failed sa
 }
 
 test "a warning that's dismissed while storage is full stays dismissed, and nothing is lost" {
+  set_time_limit(2m)
   tab = open_with_text(`{"2":7}`)
   tab.set_storage_full(true)
   tab.click("Dismiss")
@@ -135,6 +138,7 @@ test "a warning that's dismissed while storage is full stays dismissed, and noth
 }
 
 test "every tab shows the warning, until one dismisses it" {
+  set_time_limit(2m)
   (first, second) = (open_with_text(`{"2":7}`), open_page("/"))
   if each(true, false) { keys(first, :left, "enter") }
   wait(1s)

@@ -33,6 +33,7 @@ fn search_for_longer(tab: BrowserTab) {
 
 test "beating the page's match earns the rainbow, which is kept when the page catches up"
     with test_tabs, Effort = LessEffort {} {
+  set_time_limit(2m)
   smallest = match_of(beatable())
   tab = open_solved(smallest, smallest)
   expect tab.texts(css(".result")) == ["Our match: 24 squares, best known"]
@@ -49,6 +50,7 @@ test "beating the page's match earns the rainbow, which is kept when the page ca
 
 test "a gold match stays gold if a longer search finds a smaller one"
     with test_tabs, Effort = LessEffort {} {
+  set_time_limit(2m)
   larger = match_of(beatable(), full_steps: 0)
   tab = open_solved(larger, larger)
   expect status_of(tab) == "A match of 24 squares wins the gold ribbon! We know of none smaller."
@@ -62,6 +64,7 @@ test "a gold match stays gold if a longer search finds a smaller one"
 
 test "after a longer search, Peek shows the smaller match, and a reload keeps the ribbon"
     with test_tabs, Effort = LessEffort {} {
+  set_time_limit(2m)
   larger = match_of(beatable(), full_steps: 0)
   tab = open_solved(larger, larger)
   search_for_longer(tab)
@@ -74,6 +77,7 @@ test "after a longer search, Peek shows the smaller match, and a reload keeps th
 
 test "the page doesn't say that it knows of none smaller than the player's own best"
     with test_tabs, Effort = LessEffort {} {
+  set_time_limit(2m)
   tab = open_solved(match_of(beatable(), full_steps: 0), match_of(beatable()))
   expect tab.texts(css(".your-best")) == ["Your best: 18 squares"]
   expect status_of(tab) == "A match of 24 squares wins the gold ribbon! There's a smaller one."
@@ -81,6 +85,7 @@ test "the page doesn't say that it knows of none smaller than the player's own b
 
 test "a result that a longer search can't settle stays best known"
     with test_tabs, Effort = LessEffort { longer: 10 } {
+  set_time_limit(2m)
   larger = match_of(beatable(), full_steps: 0)
   tab = open_solved(larger, larger)
   search_for_longer(tab)

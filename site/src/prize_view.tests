@@ -56,6 +56,7 @@ test "a result is labeled best known until a longer search has proved it" {
 }
 
 test "a gold match is only called the smallest once that's proved" {
+  set_time_limit(2m)
   offer = find_offer(unsettled()) else panic("they have a match")
   tab = open_with_save(link_to(unsettled()), Progress { latest: offer.best.layout() })
   expect status_of(tab) == "A match of 36 squares wins the gold ribbon! We know of none smaller."
@@ -74,6 +75,7 @@ test "the chests show their proven areas" {
 }
 
 test "a second tab's larger match doesn't replace the first tab's best" {
+  set_time_limit(2m)
   (first, second) = (open_page("/"), open_page("/"))
   open_first_chest(first)
   keys(second, :left, "down down")

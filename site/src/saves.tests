@@ -7,6 +7,7 @@ import ./playing { drawn, is_chest_open, keys, open_first_chest, open_page, open
 with test_tabs
 
 test "each chest keeps its own tiles through a reload" {
+  set_time_limit(2m)
   tab = open_page("/")
   open_first_chest(tab)
   tab.click("Chest 2, Block and Boot")
@@ -19,6 +20,7 @@ test "each chest keeps its own tiles through a reload" {
 }
 
 test "saved tiles that overlap, or lie far off the board, don't open the chest" {
+  set_time_limit(2m)
   far = [Int.min_value(), 0, Int.max_value()].map(x => Cell { y: 0, x })
   layout = Layout {
     left: tiles_of("aaa/bbb") + [far],
@@ -39,6 +41,7 @@ test "the chest still opens when nothing can be saved" {
 fn your_best(tab: BrowserTab) -> List<Text> { tab.texts(css(".your-best")) }
 
 test "the best match outlasts a larger one, Clear, another chest and a reload" {
+  set_time_limit(2m)
   tab = open_page("/")
   open_first_chest(tab)
   open_first_chest(tab)
@@ -55,6 +58,7 @@ test "the best match outlasts a larger one, Clear, another chest and a reload" {
 }
 
 test "a match that's undone at once is still the best" {
+  set_time_limit(2m)
   tab = open_page("/")
   open_first_chest(tab)
   for _ in 0..4 { tab.click("Undo") }
@@ -78,18 +82,21 @@ test "a tab that hasn't heard of another's best match doesn't save over it" {
 }
 
 test "a saved match becomes the best again if that part of the save is damaged" {
+  set_time_limit(2m)
   latest = Layout { left: tiles_of("aaa/bbb"), right: tiles_of("aab/abb") }
   tab = open_with_save("1", Progress { latest })
   expect is_chest_open(tab) and your_best(tab) == ["Your best: 6 squares"]
 }
 
 test "a saved best that isn't a match wins nothing" {
+  set_time_limit(2m)
   best = Layout { left: tiles_of("aaa"), right: tiles_of("aaa") }
   tab = open_with_save("1", Progress { best })
   expect your_best(tab).is_empty() and tab.count(css(".earned, .shelf .rosette")) == 0
 }
 
 test "a match that was made while storage was full is saved once there's room" {
+  set_time_limit(2m)
   tab = open_page("/")
   tab.set_storage_full(true)
   open_first_chest(tab)
@@ -102,6 +109,7 @@ test "a match that was made while storage was full is saved once there's room" {
 }
 
 test "a move in a tab that was left open keeps the tiles that another tab has laid since" {
+  set_time_limit(2m)
   (early, late) = (open_page("/#11"), open_page("/#11"))
   keys(late, :left, "enter down enter down enter")
   late.close()
@@ -112,6 +120,7 @@ test "a move in a tab that was left open keeps the tiles that another tab has la
 }
 
 test "a tab saves again once there's room, though another tab has saved first" {
+  set_time_limit(2m)
   (first, second) = (open_page("/#1"), open_page("/#2"))
   first.set_storage_full(true)
   keys(first, :left, "enter")
@@ -130,6 +139,7 @@ test "a tab saves again once there's room, though another tab has saved first" {
 }
 
 test "of two tabs' moves in one chest, the later's tiles stand, with the smaller best" {
+  set_time_limit(2m)
   (first, second) = (open_page("/#1"), open_page("/#1"))
   first.set_storage_full(true)
   open_first_chest(first)

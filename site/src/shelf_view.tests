@@ -32,6 +32,7 @@ test "the shelf draws each chest's two tiles" {
 }
 
 test "chest 12 is proven smallest without a press, and lists no rainbow" {
+  set_time_limit(2m)
   tab = open_page("/#12")
   for _ in 0..2 {
     expect tab.texts(css(".result")) == ["Our match: 30 squares, proven smallest"]

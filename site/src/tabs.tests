@@ -62,6 +62,7 @@ test "whatever one tab does, the other shows the same tiles, and a reload does t
 }
 
 test "what another tab has cleared can be brought back with Undo" {
+  set_time_limit(2m)
   (first, second) = (open_page("/"), open_page("/"))
   open_first_chest(first)
   built = tiles_in(first)

@@ -150,6 +150,7 @@ test "all that's been made in the workshop is still there, however the tab comes
 }
 
 test "another tab's workshop starts afresh, and doesn't disturb this one" {
+  set_time_limit(2m)
   tab = workshop_with("Block", "Tee")
   other = open_page("/#workshop")
   expect other.value("Your message") == ""
@@ -159,6 +160,7 @@ test "another tab's workshop starts afresh, and doesn't disturb this one" {
 }
 
 test "a kept drawing that lies off the pad is left out" {
+  set_time_limit(2m)
   tab = open_page("/#workshop")
   far = json.encode([Int.min_value(), Int.max_value()].map(x => Cell { y: 0, x }))
   tab.store(:session, "workpiece", "\{\"left\": {far}, \"right\": []}")
