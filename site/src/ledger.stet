@@ -1,29 +1,32 @@
-// Every chest's progress as this tab knows it, which is what's saved and the moves that aren't yet.
+// Every chest's progress as this tab knows it, which is what's saved and the changes that aren't
+// yet.
 import ./boards { Boards, Pair }
-import ./progress { Progress }
+import ./listing { Listing, opening, removal }
+import ./progress { Progress, unplayed }
 
 // These all go by the chest's id.
 pub type Ledger {
   pub readonly chests: Map<Text, Progress>,
   saved: Map<Text, Progress>,
   unsaved: Map<Text, Pair>,
+  unsaved_listings: Map<Text, Listing>,
 }
 
 pub fn Ledger.new(saved: Map<Text, Progress>) -> Ledger {
   claim result.chests == saved
 
-  Ledger { chests: saved, saved, unsaved: Map() }
+  Ledger { chests: saved, saved, unsaved: Map(), unsaved_listings: Map() }
 }
 
 pub fn Ledger.progress(self, id: Str) -> Progress {
   claim if @chests.get(id) is some(progress) { result == progress }
 
-  @chests.get(id) else Progress {}
+  @chests.get(id) else unplayed
 }
 
 pub fn Ledger.record(edit self, id: Str, boards: Boards, now: Moment) {
   claim @progress(id) == Progress { ..(old self).progress(id).after(boards), moved_at: now }
-  claim @unsaved.get(id) == boards.pair()
+  claim @unsaved.get(id) == boards.pair() and @unsaved_listings == old @unsaved_listings
   claim every other: Text {
     if other != id {
       @chests.get(other) == (old @chests).get(other)
@@ -35,20 +38,59 @@ pub fn Ledger.record(edit self, id: Str, boards: Boards, now: Moment) {
   @unsaved[id] = boards.pair()
 }
 
-// Takes in what other tabs have saved, and keeps this tab's unsaved moves.
+pub fn Ledger.open_link(edit self, id: Str, now: Moment) { @relist(id, opening(@next_time(now))) }
+
+pub fn Ledger.remove_row(edit self, id: Str, now: Moment) { @relist(id, removal(@next_time(now))) }
+
+// A change comes after all that this tab has seen, even if the clock has been set back since.
+fn Ledger.next_time(self, now: Moment) -> Moment {
+  var time = now
+  for _, progress in @chests {
+    if progress.in_the_list().last_change() is some(last) { time = max(time, last + 1ms) }
+  }
+
+  time
+}
+
+// This isn't a move, so it gives this tab's tiles no say over another's.
+fn Ledger.relist(edit self, id: Str, change: Listing) {
+  claim @progress(id) == (old self).progress(id).relisted(change)
+  claim @unsaved == old @unsaved and @unsaved_listings.get(id) == @progress(id).in_the_list()
+  claim every other: Text {
+    if other != id {
+      @chests.get(other) == (old @chests).get(other)
+        and @unsaved_listings.get(other) == (old @unsaved_listings).get(other)
+    }
+  }
+
+  @chests[id] = @progress(id).relisted(change)
+  @unsaved_listings[id] = @progress(id).in_the_list()
+}
+
+// Takes in what other tabs have saved, and keeps this tab's unsaved moves, arrivals and removals.
 pub fn Ledger.catch_up(edit self, saved: Map<Text, Progress>) {
-  claim @unsaved == old @unsaved
+  claim @unsaved == old @unsaved and @unsaved_listings == old @unsaved_listings
   claim every id: Text {
+    moved = if @unsaved.get(id) is some(pair) {
+      some((old self).caught_up(id, pair, saved))
+    } else {
+      saved.get(id)
+    }
+
     @chests.get(id)
-      == if @unsaved.get(id) is some(pair) {
-        some((old self).caught_up(id, pair, saved))
+      == if @unsaved_listings.get(id) is some(listing) {
+        some((moved else unplayed).relisted(listing))
       } else {
-        saved.get(id)
+        moved
       }
   }
 
   var chests = copy saved
   for id, pair in @unsaved { chests[id] = @caught_up(id, pair, saved) }
+  for id, listing in @unsaved_listings {
+    chests[id] = (chests.get(id) else unplayed).relisted(listing)
+  }
+
   @chests = chests
   @saved = saved
 }
@@ -70,13 +112,18 @@ fn Ledger.caught_up(self, id: Str, pair: Pair, saved: Map<Text, Progress>) -> Pr
       and if a > b and other.moved_at != @saved.get(id)?.moved_at { result.latest == other.latest }
   }
 
+  // A move neither lists a chest nor takes it off the list.
+  claim result.listing == (saved.get(id) else ours).listing
+
   mine = @progress(id)
   theirs = saved.get(id) else return mine
-  if is_overtaken(mine, theirs, @saved.get(id) else Progress {}) {
+  joined = if is_overtaken(mine, theirs, @saved.get(id) else Progress {}) {
     theirs.joined_with(mine, pair)
   } else {
     mine.joined_with(theirs, pair)
   }
+
+  Progress { ..joined, listing: theirs.listing }
 }
 
 // A move that this tab had seen came before its own, even if the clock has been set back since. One

@@ -1,11 +1,30 @@
-// What's saved for a chest. It's only tiles, which have to pass the rules again when they're read,
-// so a damaged save can't open a chest or win a ribbon.
+// What's saved for a chest. Its tiles have to pass the rules again when they're read, so a damaged
+// save can't open a chest or win a ribbon.
 import json { Json }
 import ./boards { Boards, Layout, Pair }
+import ./listing { Listing, opening }
 
-// Older saves don't say when the latest move was made.
-pub data Progress { latest: Layout = Layout {}, best: Layout = Layout {}, moved_at: Moment? = none }
+// Older saves don't say when the latest move was made, and have no listing.
+pub data Progress {
+  latest: Layout = Layout {},
+  best: Layout = Layout {},
+  moved_at: Moment? = none,
+  listing: Listing? = none,
+}
+
 Progress is Json
+
+// A chest that hasn't been saved yet isn't listed until its link is opened.
+pub const unplayed = Progress { listing: Listing {} }
+
+// A chest that was saved before there was a list counts as having come before any other.
+pub fn Progress.in_the_list(self) -> Listing { @listing else opening(Moment.epoch()) }
+
+pub fn Progress.relisted(self, change: Listing) -> Progress {
+  claim (result.latest, result.best, result.moved_at) == (@latest, @best, @moved_at)
+
+  Progress { ..self, listing: @in_the_list().joined_with(change) }
+}
 
 pub fn Progress.latest_boards(self, pair: Pair) -> Boards { Boards(pair, layout: @latest) }
 
@@ -22,6 +41,7 @@ pub fn Progress.after(self, boards: Boards) -> Progress {
   spec is_new_best = boards.has_one_outline()
     and if before is some(best) { boards.area() < best.area() }
   claim result.best == if is_new_best { boards.layout() } else { @best }
+  claim result.listing == @listing
 
   // Every tile comes back when the save is read.
   claim result.latest_boards(boards.pair()).layout() == boards.layout()
