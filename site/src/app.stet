@@ -1,7 +1,8 @@
 import icons { Icon }
 import router
 import site
-import ./chest { Chest }
+import ./chest { Chest, shelf }
+import ./friends_view { Friends }
 import ./help_view { Help }
 import ./locksmith
 import ./play_view { Play }
@@ -12,7 +13,12 @@ import ./workbench
 import ./workshop_view { Workshop }
 
 // Nothing can write over a player's progress without going through the rules in ledger.stet.
-claim never uses Storage.set except [saves.record, saves.dismiss_warning, workbench.keep]
+claim never uses Storage.set except [
+  saves.record,
+  saves.open_link,
+  saves.dismiss_warning,
+  workbench.keep,
+]
 
 const config = site.Config { base: "./" }
 
@@ -27,6 +33,9 @@ view Page() {
         <span class="side-left">"One Shape,"</span> " " <span class="side-right">"Two Locks"</span>
       </h1>
       <Help/>
+      <a class="button" href="#friends" aria-label="From friends">
+        <Icon name={icons.inbox}/><span class="wide-only">"From friends"</span>
+      </a>
       <a class="button primary" href="#workshop" aria-label="Lock a message">
         <Icon name={icons.gift}/><span class="wide-only">"Lock a message"</span>
       </a>
@@ -39,7 +48,9 @@ view Page() {
     }
     <Shelf route={@route}/>
     match @route {
-      :play(chest) => <Examined key={chest.id} chest={chest}/>
+      :play(chest) => <Examined key={chest.id} chest={chest} is_from_friend={not shelf.has(chest)}/>
+      :trial(chest) => <Examined key={chest.id} chest={chest} is_from_friend={false}/>
+      :friends => <Friends/>
       :workshop => <Workshop/>
       :unknown => <Notice title="There's no chest at this link">
         "Part of it may have been cut off. Ask your friend to send it again, or try a chest from the shelf."
@@ -49,11 +60,11 @@ view Page() {
 }
 
 // Wherever a chest came from, it can't be played until this page has found a match for it.
-view Examined(chest: Chest) {
+view Examined(chest: Chest, is_from_friend: Bool) {
   task examine { await locksmith.examine(chest.pair) }
 
   match locksmith.finding(chest.pair) {
-    :found(offer) => <Play chest={chest} offer={offer}/>
+    :found(offer) => <Play chest={chest} offer={offer} is_from_friend={is_from_friend}/>
     :pending => <Notice title="Trying the locks…">
       "The page is making sure that this chest can be opened."
     </Notice>

@@ -3,19 +3,10 @@ import json
 import test_tabs { BrowserTab, css, open_blank_tab, wait }
 import ./chest { shelf }
 import ./offer { find_offer }
-import ./playing { is_chest_open, keys, open_first_chest, open_page }
+import ./playing { is_chest_open, is_warned, keys, open_first_chest, open_page, reload }
 import ./progress { Progress }
 
 with test_tabs
-
-fn is_warned(tab: BrowserTab) -> Bool {
-  tab.is_visible("Some of your saved progress couldn't be read.")
-}
-
-fn reload(tab: BrowserTab) {
-  tab.reload()
-  wait(1s)
-}
 
 // Makes chest 2's entry a number, and gives the whole text.
 fn damage_second_chest(tab: BrowserTab) -> Text {

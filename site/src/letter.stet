@@ -10,6 +10,11 @@ pub fn Letter.sender(self) -> Str {
   if @from.is_blank() { "a friend" } else { @from }
 }
 
+// The sender, at the start of a line.
+pub fn Letter.subject(self) -> Str {
+  if @from.is_blank() { "A friend" } else { @from }
+}
+
 pub fn Letter.can_be_sent(self) -> Bool {
   not @message.is_blank()
     and @message.char_count() <= max_message

@@ -9,6 +9,7 @@ pub data Listing {
   opened_at: Moment? = none,
   removed_at: Moment? = none,
 }
+
 Listing is Json
 
 pub fn opening(time: Moment) -> Listing { Listing { arrived_at: time, opened_at: time } }

@@ -13,10 +13,14 @@ import ./ribbon_view { Rosette }
 import ./saves
 import ./wording { status }
 
-pub view Play(chest: Chest, offer: Offer) {
+pub view Play(chest: Chest, offer: Offer, is_from_friend: Bool) {
   var game = Game(saves.latest(chest))
   live saved = saves.latest(chest)
   live best = saves.best(chest)
+
+  task arrive {
+    if is_from_friend { saves.open_link(chest) }
+  }
 
   task save {
     restart on @game.boards

@@ -5,7 +5,7 @@ import ./boards { Pair, Side }
 import ./cell { Cell }
 import ./letter { Letter }
 import ./link { pack }
-import ./pictures { pair_from }
+import ./pictures { pair_from, pair_of }
 import ./progress { Progress }
 
 // Opens the page, and waits for its searches.
@@ -16,6 +16,30 @@ pub fn open_page(address: Str, browser: Str = "tab") -> BrowserTab {
 }
 
 pub fn link_to(pair: Pair) -> Text { pack(pair, Letter { from: "Ada", message: "Tea at four?" }) }
+
+pub fn adas_link() -> Text { link_to(pair_of(:stick, :corner)) }
+
+pub fn cys_link() -> Text {
+  pack(pair_of(:block, :boot), Letter { from: "Cy", message: "Chess?" })
+}
+
+pub fn go_to(tab: BrowserTab, fragment: Str) {
+  tab.visit("/#{fragment}")
+  wait(1s)
+}
+
+pub fn reload(tab: BrowserTab) {
+  tab.reload()
+  wait(1s)
+}
+
+// Each row of the list of friends' chests, which has to be showing.
+pub fn rows(tab: BrowserTab) -> List<Text> {
+  expect tab.texts(css("main h2")) == ["From friends"]
+  List.filled_by(tab.count(css("main li")), i => {
+    tab.texts(css("main li:nth-child({i + 1}) a > *")).join(" | ")
+  })
+}
 
 // These aren't on the shelf. Their 36 squares are only the best known, until a longer search.
 pub fn unsettled() -> Pair { pair_from("###./.###", "##../.##./..##") }
@@ -65,6 +89,10 @@ pub fn drawn(tab: BrowserTab, selector: Str) -> List<Cell> {
 
 pub fn status_of(tab: BrowserTab) -> Text { tab.texts(css(".bar [role=status]")).join("") }
 
+pub fn is_warned(tab: BrowserTab) -> Bool {
+  tab.is_visible("Some of your saved progress couldn't be read.")
+}
+
 // The drawing and the letter have to agree.
 pub fn is_chest_open(tab: BrowserTab) -> Bool {
   expect tab.count(css(".chest.open")) == tab.count(css(".letter"))
@@ -80,4 +108,11 @@ pub fn open_first_chest(tab: BrowserTab) {
     tab.click("Turn the right tile")
     tab.click("Turn the right tile")
   }
+}
+
+// A spare Stick, which is taken back last, keeps six squares from matching on the way.
+pub fn win_with_twelve(tab: BrowserTab) {
+  keys(tab, :left, "up up up enter down down down")
+  for _ in 0..2 { open_first_chest(tab) }
+  keys(tab, :left, "{"up ".repeat(7)}enter")
 }

@@ -1,4 +1,16 @@
-import ./ribbon { Ribbon }
+import ./boards { Boards }
+import ./locksmith
+import ./ribbon { Ribbon, ribbon_for }
+
+// This draws nothing unless the page has found an outline for the match's tiles.
+pub view EarnedRibbon(boards: Boards) {
+  if locksmith.finding(boards.pair()) is :found(offer)
+      and ribbon_for(boards, offer) is some(ribbon) {
+    <span class="earned-ribbon">
+      <Rosette ribbon={ribbon}/>{ribbon.label}<span class="sr-only">" ribbon"</span>
+    </span>
+  }
+}
 
 pub view Rosette(ribbon: Ribbon) {
   <svg class="rosette ribbon-{ribbon.name}" viewBox="-22 -22 44 58" aria-hidden="true">

@@ -3,6 +3,7 @@ import json
 import storage
 import ./boards { Boards }
 import ./chest { Chest }
+import ./friends { listed_chests }
 import ./ledger { Ledger }
 import ./progress { Progress }
 import ./salvage { Reading, read_save }
@@ -29,14 +30,30 @@ pub fn latest(chest: Chest) -> Boards { @ledger.progress(chest.id).latest_boards
 
 pub fn best(chest: Chest) -> Boards? { @ledger.progress(chest.id).best_match(chest.pair) }
 
+pub fn from_friends() -> List<Chest> { listed_chests(@ledger.chests) }
+
 pub fn record(chest: Chest, boards: Boards) {
   known = @ledger.progress(chest.id)
   if known.after(boards) == known { return }
 
+  prepare()
+  @ledger.record(chest.id, boards, Clock.now())
+  save()
+}
+
+pub fn open_link(chest: Chest) {
+  prepare()
+  @ledger.open_link(chest.id, Clock.now())
+  save()
+}
+
+fn prepare() {
   // A tab that was frozen may not have heard of another's save.
   catch_up()
   repair()
-  @ledger.record(chest.id, boards, Clock.now())
+}
+
+fn save() {
   @slot.set(@ledger.chests)
   if @slot.has_failed { return }
   @text = Storage.get(:local, key)

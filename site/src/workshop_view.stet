@@ -101,7 +101,7 @@ view Sharing(fragment: Text?) {
       "Copy the link"
     </button>
     if fragment is some(id) {
-      <a class="button" href="#{id}">"Try it first"</a>
+      <a class="button" href="#try-{id}">"Try it first"</a>
       <input readonly aria-label="The link" value="{@page_address}#{id}"/>
       <small role="status">{@notice}</small>
     } else {

@@ -1,0 +1,29 @@
+.friends { width: min(100%, 820px); margin-inline: auto; }
+h2 { margin: 6px 0 14px; font-size: 1.3rem; text-align: center; }
+ul { display: grid; grid-template-columns: 100%; gap: 8px; margin: 0; padding: 0; list-style: none; }
+li { display: flex; align-items: center; gap: 8px; }
+
+a {
+  flex: 1;
+  display: grid;
+  grid-template-columns: minmax(0, 1fr) 240px 190px;
+  align-items: center;
+  gap: 2px 12px;
+  min-width: 0;
+  min-height: 56px;
+  padding: 6px 14px;
+  border: 2px solid var(--panel-edge);
+  border-radius: 16px;
+  background: var(--panel);
+  color: var(--foreground);
+  text-decoration: none;
+}
+
+a:hover { border-color: var(--primary); }
+.sender { overflow-wrap: anywhere; }
+.best { display: flex; align-items: center; gap: 8px; }
+
+@media (max-width: 760px) {
+  a { grid-template-columns: 100%; padding-inline: 10px; font-size: 0.875rem; }
+  .sender { font-size: 1rem; }
+}
