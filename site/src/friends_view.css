@@ -1,5 +1,5 @@
 .friends { width: min(100%, 820px); margin-inline: auto; }
-h2 { margin: 6px 0 14px; font-size: 1.3rem; text-align: center; }
+h2 { margin: 6px 0 14px; font-size: 1.3rem; text-align: center; outline: none; }
 ul { display: grid; grid-template-columns: 100%; gap: 8px; margin: 0; padding: 0; list-style: none; }
 li { display: flex; align-items: center; gap: 8px; }
 

@@ -23,21 +23,31 @@ pub view Friends() {
     }
   }
 
+  // The focus goes to the row that takes its place, and not to that row's own Remove.
+  fn remove(chest: Chest, position: Int) {
+    saves.remove_row(chest)
+    if @chests.is_empty() {
+      Window.focus("friends-heading")
+    } else {
+      Window.focus_match(".friends li > a", min(position, @chests.size - 1))
+    }
+  }
+
   <main class="friends">
-    <h2>"From friends"</h2>
+    <h2 id="friends-heading" tabindex="-1">"From friends"</h2>
     if @chests.is_empty() {
       <p class="empty">
         "No chests yet. When you open a link that a friend has sent you, their chest is kept here."
       </p>
     } else {
       <ul>
-        for chest in @chests { <Row chest={chest}/> }
+        for position, chest in @chests { <Row chest={chest} on.remove={remove(chest, position)}/> }
       </ul>
     }
   </main>
 }
 
-view Row(chest: Chest) {
+view Row(chest: Chest, on.remove) {
   live best = saves.best(chest)
 
   <li>
@@ -52,5 +62,8 @@ view Row(chest: Chest) {
         }
       </span>
     </a>
+    <button aria-label="Remove the chest from {chest.letter.sender()}" on.click={on.remove()}>
+      "Remove"
+    </button>
   </li>
 }

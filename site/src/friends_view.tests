@@ -1,5 +1,5 @@
 import json
-import test_tabs { BrowserTab, css, open_blank_tab, wait }
+import test_tabs { BrowserTab, becomes_true, css, open_blank_tab, wait }
 import ./boards { Layout }
 import ./cell { from_sketch }
 import ./pictures { pair_of, sticks_and_corners, tiles_of }
@@ -102,4 +102,72 @@ test "a row doesn't wait for its ribbon" {
   expect rows(tab) == ["Ada | Domino and Block | 4 squares"]
   wait(1s)
   expect rows(tab) == ["Ada | Domino and Block | 4 squares Gold ribbon"]
+}
+
+// Cy's row is above Ada's, whose chest is open with twelve squares.
+fn open_two_rows() -> BrowserTab {
+  tab = open_page("/#{adas_link()}")
+  win_with_twelve(tab)
+  for fragment in [cys_link(), "friends"] { go_to(tab, fragment) }
+  tab
+}
+
+test "a removed row goes from every tab, and its link brings it back as it was, but first" {
+  set_time_limit(2m)
+  (first, second) = (open_two_rows(), open_page("/#friends"))
+  first.click("Remove the chest from Ada")
+  wait(1s)
+  expect rows(first) == [cy_unopened] and rows(second) == [cy_unopened]
+  reload(first)
+  second.click(css("main li a"))
+  keys(second, :left, "enter")
+  second.click("From friends")
+  wait(1s)
+  expect rows(first) == [cy_unopened] and rows(second) == [cy_unopened]
+
+  go_to(first, adas_link())
+  expect drawn(first, ".side-right .placed .stud") == from_sketch(twelve_squares)
+  first.click("From friends")
+  expect rows(first) == [ada_silver, cy_unopened] and rows(second) == [ada_silver, cy_unopened]
+}
+
+test "Back, a move and a reload in a removed chest don't bring its row back, but its link does" {
+  set_time_limit(3m)
+  (player, list) = (open_page("/#{adas_link()}"), open_page("/#friends"))
+  player.click("From friends")
+  player.click("Remove the chest from Ada")
+  player.back()
+  keys(player, :left, "enter")
+  wait(1s)
+  expect rows(list).is_empty()
+  reload(player)
+  expect player.count(css(".placed")) == 1 and rows(list).is_empty()
+
+  if each(true, false) { go_to(player, adas_link()) } else { _ = open_page("/#{adas_link()}") }
+  expect becomes_true(5s, () => rows(list) == [ada_unopened])
+}
+
+test "a removal that couldn't be saved goes with the next move, unless the link was opened since" {
+  set_time_limit(2m)
+  (full, other) = (open_two_rows(), open_page("/"))
+  full.set_storage_full(true)
+  for name in ["Ada", "Cy"] { full.click("Remove the chest from {name}") }
+  expect rows(full).is_empty() and full.has_text(css("body"), "couldn't be saved")
+  full.set_storage_full(false)
+  wait(1s)
+  for fragment in [adas_link(), "friends"] { go_to(other, fragment) }
+  go_to(full, "1")
+  keys(full, :left, "enter")
+  reload(other)
+  expect rows(other) == [ada_silver]
+}
+
+test "rows can be removed by keys, and the focus stays in the list" {
+  set_time_limit(2m)
+  tab = open_two_rows()
+  tab.press_in(each("Remove the chest from Ada", "Remove the chest from Cy"), "enter")
+  expect rows(tab).size == 1 and tab.is_focused(css("main li a"))
+  tab.press("tab")
+  tab.press("enter")
+  expect rows(tab).is_empty() and tab.is_focused(css("main h2"))
 }

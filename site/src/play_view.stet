@@ -11,6 +11,7 @@ import ./prize_view { Prizes }
 import ./ribbon { ribbon_for }
 import ./ribbon_view { Rosette }
 import ./saves
+import ./visits
 import ./wording { status }
 
 pub view Play(chest: Chest, offer: Offer, is_from_friend: Bool) {
@@ -18,8 +19,12 @@ pub view Play(chest: Chest, offer: Offer, is_from_friend: Bool) {
   live saved = saves.latest(chest)
   live best = saves.best(chest)
 
+  // Only opening its link again brings back a row that's been removed.
   task arrive {
-    if is_from_friend { saves.open_link(chest) }
+    run while is_from_friend
+    restart on visits.repeats
+
+    if not (saves.is_removed(chest) and visits.is_return()) { saves.open_link(chest) }
   }
 
   task save {

@@ -32,6 +32,8 @@ pub fn best(chest: Chest) -> Boards? { @ledger.progress(chest.id).best_match(che
 
 pub fn from_friends() -> List<Chest> { listed_chests(@ledger.chests) }
 
+pub fn is_removed(chest: Chest) -> Bool { @ledger.progress(chest.id).in_the_list().is_removed() }
+
 pub fn record(chest: Chest, boards: Boards) {
   known = @ledger.progress(chest.id)
   if known.after(boards) == known { return }
@@ -44,6 +46,12 @@ pub fn record(chest: Chest, boards: Boards) {
 pub fn open_link(chest: Chest) {
   prepare()
   @ledger.open_link(chest.id, Clock.now())
+  save()
+}
+
+pub fn remove_row(chest: Chest) {
+  prepare()
+  @ledger.remove_row(chest.id, Clock.now())
   save()
 }
 
