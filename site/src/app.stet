@@ -15,7 +15,8 @@ import ./workshop_view { Workshop }
 // Nothing can write over a player's progress without going through the rules in ledger.stet.
 claim never uses Storage.set except [
   saves.record,
-  saves.open_link, saves.remove_row,
+  saves.open_link,
+  saves.remove_row,
   saves.dismiss_warning,
   workbench.keep,
 ]

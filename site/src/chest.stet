@@ -1,10 +1,11 @@
 // A chest is two locks and a letter. Twelve of them come with the page.
 import ./boards { Pair }
+import ./carried { Carried }
 import ./letter { Letter }
 import ./toy { Toy }
 
-// The id is what follows the # in the chest's address.
-pub data Chest { key id: Text, pair: Pair, letter: Letter }
+// The id is what follows the # in the chest's address. Only a reply carries a match.
+pub data Chest { key id: Text, pair: Pair, letter: Letter, carried: Carried? = none }
 
 pub const shelf: List<Chest> = [
   from_pip(

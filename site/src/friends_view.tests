@@ -17,7 +17,7 @@ const ada_unopened = "Ada | Stick and Corner | Not opened yet"
 const ada_silver = "Ada | Stick and Corner | 12 squares Silver ribbon"
 const ada_gold = "Ada | Stick and Corner | 6 squares Gold ribbon"
 
-const twelve_squares = "////...###/...###/...###/...###"
+const twelve_cells = "////...###/...###/...###/...###"
 
 test "every screen leads to the list, which says how chests get there" {
   set_time_limit(2m)
@@ -42,7 +42,7 @@ test "playable chests are listed once each, newest first, and a row leads back t
   expect tab.count(css("main .rosette")) == 1 and tab.count(css("main .ribbon-silver")) == 1
   tab.press_in(css("main li:last-child a"), "enter")
   expect is_chest_open(tab) and tab.screen().contains("Tea at four?")
-  expect drawn(tab, ".side-right .placed .stud") == from_sketch(twelve_squares)
+  expect drawn(tab, ".side-right .placed .stud") == from_sketch(twelve_cells)
 }
 
 test "an older save's links are listed, and a chest that's only been tried isn't" {
@@ -126,7 +126,7 @@ test "a removed row goes from every tab, and its link brings it back as it was, 
   expect rows(first) == [cy_unopened] and rows(second) == [cy_unopened]
 
   go_to(first, adas_link())
-  expect drawn(first, ".side-right .placed .stud") == from_sketch(twelve_squares)
+  expect drawn(first, ".side-right .placed .stud") == from_sketch(twelve_cells)
   first.click("From friends")
   expect rows(first) == [ada_silver, cy_unopened] and rows(second) == [ada_silver, cy_unopened]
 }

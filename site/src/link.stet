@@ -2,22 +2,29 @@
 // message, but that isn't encryption: the link has all that's needed to read it.
 import codec
 import crc
-import ./boards { Pair }
+import ./boards { Boards, Pair }
+import ./carried { read_match, separator, write_match }
 import ./chest { Chest }
 import ./letter { Letter }
 import ./shape { Shape }
 
 const prefix = "for-you-"
 
-// Returns what goes after the # in the link. Its checksum catches a link that was cut short.
-pub fn pack(pair: Pair, letter: Letter) -> Text {
+// Returns what goes after the # in the link. For a reply, `best` is the match that it carries.
+pub fn pack(pair: Pair, letter: Letter, best: Boards? = none) -> Text {
   require letter.can_be_sent()
 
   text = "{pair.left.sketch()}\n{pair.right.sketch()}\n{letter.from}\n{letter.message}"
-  checksum = crc.crc32(0, text)
+  boards = best else return sealed(text)
+  sealed(concat([text, [separator], write_match(boards.pair(), boards.layout())]))
+}
+
+// The checksum catches a link that was cut short.
+fn sealed(plain: [u8]) -> Text {
+  checksum = crc.crc32(0, plain)
   var bytes = List<u8>()
   bytes.put_be32(checksum)
-  bytes.append(scrambled(text, checksum))
+  bytes.append(scrambled(plain, checksum))
   "{prefix}{codec.base64_url(bytes)}"
 }
 
@@ -27,11 +34,14 @@ pub fn unpack(fragment: Str) -> Chest? {
   plain = scrambled(bytes[4..], checksum)
   if crc.crc32(0, plain) != checksum { return none }
 
-  lines = (try plain.utf8()).split('\n').list()
+  (text, match_bytes) = plain.cut(separator)
+  lines = (try text.utf8()).split('\n').list()
   [left, right, from, _, ..] = lines else return none
   pair = Pair { left: try Shape.parse(left), right: try Shape.parse(right) }
   letter = Letter { from, message: lines[3..].join("\n") }
-  if letter.can_be_sent() { Chest { id: fragment, pair, letter } } else { none }
+  if not letter.can_be_sent() { return none }
+  carried = if match_bytes is some(tiles) { read_match(tiles) } else { none }
+  Chest { id: fragment, pair, letter, carried }
 }
 
 // Doing this twice undoes it. The generator is written out, since old links have to keep working.

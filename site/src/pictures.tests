@@ -26,3 +26,5 @@ pub fn pair_from(left: Str, right: Str) -> Pair {
 pub fn sticks_and_corners(left: Str, right: Str) -> Boards {
   Boards(pair_of(:stick, :corner), layout: Layout { left: tiles_of(left), right: tiles_of(right) })
 }
+
+pub fn twelve_squares() -> Boards { sticks_and_corners("aaaccc/bbbddd", "aabccd/abbcdd") }
