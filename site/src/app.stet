@@ -52,7 +52,8 @@ view Page() {
       :play(chest) => <Examined key={chest.id} chest={chest} is_from_friend={not shelf.has(chest)}/>
       :trial(chest) => <Examined key={chest.id} chest={chest} is_from_friend={false}/>
       :friends => <Friends/>
-      :workshop => <Workshop/>
+      :workshop => <Workshop key="own" answered={none}/>
+      :write_back(chest) => <WriteBack chest={chest}/>
       :unknown => <Notice title="There's no chest at this link">
         "Part of it may have been cut off. Ask your friend to send it again, or try a chest from the shelf."
       </Notice>
@@ -71,6 +72,18 @@ view Examined(chest: Chest, is_from_friend: Bool) {
     </Notice>
     :nothing => <Notice title="These locks are jammed">
       "The page found no outline that both of their tiles can fill, so it won't ask you to."
+    </Notice>
+  }
+}
+
+// The address may have outlived the match, if that was never saved.
+view WriteBack(chest: Chest) {
+  if saves.best(chest) is not none {
+    <Workshop key={chest.id} answered={copy chest}/>
+  } else {
+    <Notice title="There's no match to send back yet">
+      <a href="#{chest.id}">"Open the chest from {chest.letter.sender()}"</a>
+      ", and then you can write back."
     </Notice>
   }
 }

@@ -55,9 +55,10 @@ view Pad(edit cells: Drawing) {
   </div>
 }
 
-// A toy's cells, in the middle of the pad.
-pub fn on_pad(toy: Toy) -> Drawing {
-  cells = from_sketch(toy.sketch)
+pub fn on_pad(toy: Toy) -> Drawing { centered(from_sketch(toy.sketch)) }
+
+// Slides a tile from the top left corner to the middle of the pad.
+pub fn centered(cells: [Cell]) -> Drawing {
   box = bounds(cells)
   shifted(cells, Cell { y: (max_span - box.height) / 2, x: (max_span - box.width) / 2 })
 }

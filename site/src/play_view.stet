@@ -55,7 +55,12 @@ pub view Play(chest: Chest, offer: Offer, is_from_friend: Bool) {
     <div class="right"><Lock game={edit @game} side={:right}/></div>
     <div class="bar">
       <p role="status">{status(@game, offer, @best)}</p>
-      <Tools game={edit @game} chest={chest} offer={offer}/>
+      <Tools
+        game={edit @game}
+        chest={chest}
+        offer={offer}
+        can_write_back={is_from_friend and @best is not none}
+      />
     </div>
     <div class="prize">
       <Prizes offer={offer} best={@best} on.restore={@game.change_to(value)}/>
@@ -63,7 +68,7 @@ pub view Play(chest: Chest, offer: Offer, is_from_friend: Bool) {
   </main>
 }
 
-view Tools(edit game: Game, chest: Chest, offer: Offer) {
+view Tools(edit game: Game, chest: Chest, offer: Offer, can_write_back: Bool) {
   <div class="tools">
     <button disabled={not @game.can_undo()} on.click={@game.undo()}>
       <Icon name={icons.undo_2}/>"Undo"
@@ -80,8 +85,11 @@ view Tools(edit game: Game, chest: Chest, offer: Offer) {
       </button>
     } else if chest.next() is some(next) {
       <a class="button primary" href="#{next.id}">"Next chest"</a>
-    } else {
+    } else if not can_write_back {
       <a class="button primary" href="#workshop">"Send one"</a>
+    }
+    if can_write_back {
+      <a class="button primary" href="#write-back-{chest.id}">"Write back"</a>
     }
   </div>
 }

@@ -33,6 +33,14 @@ pub fn reload(tab: BrowserTab) {
   wait(1s)
 }
 
+// What follows the # in the workshop's link, once it has been copied.
+pub fn copy_link(tab: BrowserTab) -> Text {
+  wait(1s)
+  tab.click("Copy the link")
+  expect tab.copied() == tab.value("The link") and tab.has_text(css(".sharing"), "Copied")
+  tab.value("The link").cut('#').1 else ""
+}
+
 // Each row of the list of friends' chests, which has to be showing.
 pub fn rows(tab: BrowserTab) -> List<Text> {
   expect tab.texts(css("main h2")) == ["From friends"]

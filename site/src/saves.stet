@@ -84,7 +84,7 @@ fn repair() {
   if Storage.set(:local, key, json.encode(@ledger.chests)) { catch_up() }
 }
 
-fn catch_up() {
+pub fn catch_up() {
   now = Storage.get(:local, key)
   if now != @text {
     @text = now

@@ -7,7 +7,8 @@
 }
 
 .bench { grid-area: 2 / 2; display: grid; gap: 10px; }
-h2 { grid-column: 1 / -1; margin: 6px 0 0; font-size: 1.3rem; text-align: center; }
+hgroup { grid-column: 1 / -1; margin: 6px 0 0; text-align: center; }
+h2 { margin: 0; font-size: 1.3rem; overflow-wrap: anywhere; }
 .drawing { width: 200px; height: 160px; margin: auto; }
 .drawing:empty { border: 3px dashed var(--panel-edge); border-radius: 50px 50px 12px 12px; }
 

@@ -1,6 +1,7 @@
 // The screen where a message is locked for a friend.
 import browser
 import ./boards { Pair }
+import ./chest { Chest }
 import ./chest_view { ChestDrawing }
 import ./letter { Letter, max_message, max_name }
 import ./link { pack }
@@ -8,20 +9,22 @@ import ./locksmith
 import ./cell { Cell }
 import ./picker_view { ShapePicker, shape_of }
 import ./prize_view { Peek, Result }
+import ./saves
+import ./wording { squares }
 import ./workbench
 
-var piece = workbench.latest()
+// If it's given a chest to answer, what it makes is a reply.
+pub view Workshop(answered: Chest?) {
+  var piece = workbench.latest(answered)
+  live pair = pair_of_drawings(@piece.left, @piece.right)
+  live letter = Letter { from: @piece.name.trim(), message: @piece.message.trim() }
 
-task save {
-  restart on @piece
+  task save {
+    restart on @piece
 
-  workbench.keep(@piece)
-}
+    workbench.keep(answered, @piece)
+  }
 
-live pair = pair_of_drawings(@piece.left, @piece.right)
-live letter = Letter { from: @piece.name.trim(), message: @piece.message.trim() }
-
-pub view Workshop() {
   task examine {
     restart on @pair
 
@@ -29,14 +32,24 @@ pub view Workshop() {
   }
 
   <main class="workshop">
-    <h2>"Lock a message for a friend"</h2>
+    <hgroup>
+      if answered is some(chest) and saves.best(chest) is some(best) {
+        <h2>"Write back to {chest.letter.sender()}"</h2>
+        <p>
+          "Your reply also carries your best match on their chest, as it stands when you copy the link: "
+          <b>{squares(best.area())}</b> "."
+        </p>
+      } else {
+        <h2>"Lock a message for a friend"</h2>
+      }
+    </hgroup>
     <ShapePicker side={:left} cells={edit @piece.left}/>
     <ShapePicker side={:right} cells={edit @piece.right}/>
     <section class="bench" aria-label="Your chest">
       <div class="drawing">
         if @pair is some(pair) { <ChestDrawing pair={pair} is_open={false}/> }
       </div>
-      <div class="verdict" role="status"><Verdict/></div>
+      <div class="verdict" role="status"><Verdict pair={@pair}/></div>
       <label>
         "Your message"
         <textarea maxlength={max_message} value={edit @piece.message}></textarea>
@@ -44,7 +57,7 @@ pub view Workshop() {
       <label>
         "Your name" <input maxlength={max_name} placeholder="a friend" value={edit @piece.name}/>
       </label>
-      <Sharing key={sealed() else ""} fragment={sealed()}/>
+      <Sharing pair={@pair} letter={@letter} answered={answered}/>
     </section>
   </main>
 }
@@ -56,16 +69,13 @@ fn pair_of_drawings(left: [Cell], right: [Cell]) -> Pair? {
 }
 
 // There's no link until the page has found a match for the locks.
-fn sealed() -> Text? {
-  if @pair is some(pair) and locksmith.finding(pair) is :found(_) and @letter.can_be_sent() {
-    return pack(pair, @letter)
-  }
-
-  none
+fn sealed(pair: Pair, letter: Letter, answered: Chest?) -> Text? {
+  if locksmith.finding(pair) is not :found(_) or not letter.can_be_sent() { return none }
+  pack(pair, letter, best: if answered is some(chest) { saves.best(chest) } else { none })
 }
 
-view Verdict() {
-  match @pair.map(it => locksmith.finding(it)) {
+view Verdict(pair: Pair?) {
+  match pair.map(it => locksmith.finding(it)) {
     none => "Choose two different tiles."
     some(:pending) => <span>
       <span class="spinner"></span>" Looking for an outline that both can fill…"
@@ -80,27 +90,33 @@ view Verdict() {
   }
 }
 
-view Sharing(fragment: Text?) {
+view Sharing(pair: Pair?, letter: Letter, answered: Chest?) {
   var page_address = "{window.origin}{window.location.pathname}"
-  var notice = "The link hides your message, but doesn't encrypt it."
+  live fragment = if pair is some(locks) { sealed(locks, letter, answered) } else { none }
+
+  // The link that was last to be copied, and whether the browser allowed that.
+  var last_copy: (Text, Bool)? = none
+  live notice = match @last_copy {
+    some((id, true)) if @fragment == id => "Copied. Now send it to your friend."
+    some((id, false)) if @fragment == id => "Copy the link from the box above."
+    else => "The link hides your message, but doesn't encrypt it."
+  }
 
   action copy_link() {
     skip if running
 
-    id = fragment else return
+    // A tab that was frozen may not have heard of a better match.
+    saves.catch_up()
+    id = @fragment else return
     is_copied = await Clipboard.write("{@page_address}#{id}")
-    @notice = if is_copied {
-      "Copied. Now send it to your friend."
-    } else {
-      "Copy the link from the box above."
-    }
+    @last_copy = (id, is_copied)
   }
 
   <div class="sharing">
-    <button class="primary" disabled={fragment is none} on.click={copy_link()}>
+    <button class="primary" disabled={@fragment is none} on.click={copy_link()}>
       "Copy the link"
     </button>
-    if fragment is some(id) {
+    if @fragment is some(id) {
       <a class="button" href="#try-{id}">"Try it first"</a>
       <input readonly aria-label="The link" value="{@page_address}#{id}"/>
       <small role="status">{@notice}</small>
