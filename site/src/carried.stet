@@ -7,6 +7,11 @@ import ./shape { Shape, Tile }
 pub type Carried { pub readonly boards: Boards }
   claim @boards.has_one_outline()
 
+// Whether it's a match for these locks, either way round.
+pub fn Carried.is_for(self, pair: Pair) -> Bool {
+  @boards.pair() == pair or @boards.pair() == pair.swapped()
+}
+
 // A tile that doesn't fit spoils the whole, even if the others match.
 fn checked(pair: Pair, layout: Layout) -> Carried? {
   claim if result is some(it) { it.boards.pair() == pair and it.boards.layout() == layout }

@@ -1,8 +1,9 @@
 import test_tabs { BrowserTab, css, wait }
 import ./boards { Boards }
+import ./cell { Cell }
 import ./chest { shelf }
 import ./pictures { pair_from, pair_of }
-import ./playing { link_to, open_page, open_with_save, status_of, unsettled }
+import ./playing { copy_link, go_to, link_to, open_page, open_with_save, status_of, unsettled }
 import ./progress { Progress }
 
 data LessEffort { longer: Int = patient_steps, has_worker: Bool = true }
@@ -81,6 +82,50 @@ test "the page doesn't say that it knows of none smaller than the player's own b
   tab = open_solved(match_of(beatable(), full_steps: 0), match_of(beatable()))
   expect tab.texts(css(".your-best")) == ["Your best: 18 squares"]
   expect status_of(tab) == "A match of 24 squares wins the gold ribbon! There's a smaller one."
+}
+
+// Bo wins with the smallest match, and writes back with the same two tiles swapped.
+fn swapped_reply() -> Text {
+  smallest = match_of(beatable())
+  bo = open_solved(smallest, smallest)
+  bo.click("Write back")
+  for (side, shape) in [("left", beatable().right), ("right", beatable().left)] {
+    draw_on_pad(bo, side, shape.first_pose())
+  }
+
+  bo.type("Your message", "Beat that")
+  bo.type("Your name", "Bo")
+  copy_link(bo)
+}
+
+fn draw_on_pad(tab: BrowserTab, side: Str, cells: [Cell]) {
+  for square in 0..25 {
+    button = css(".side-{side} .pad button:nth-child({square + 1})")
+    is_wanted = cells.has(Cell { y: square / 5, x: square % 5 })
+    if (tab.attribute(button, "aria-pressed") == "true") != is_wanted { tab.click(button) }
+  }
+}
+
+fn status_on(link: Str, boards: Boards) -> Text {
+  tab = open_with_save(link, Progress { latest: boards.layout() })
+  expect tab.texts(css(".result")) == ["Our match: 24 squares, best known"]
+  status_of(tab)
+}
+
+test "a friend's smaller match changes the status line's promise, and nothing else"
+    with test_tabs, Effort = LessEffort {} {
+  set_time_limit(3m)
+  reply = swapped_reply()
+  ada = open_page("/#{reply}", browser: "phone")
+  expect ada.is_visible("Bo opened your chest with 18 squares")
+  expect ada.count(css(".reply .ribbon-rainbow")) == 1 and ada.count(css(".earned")) == 0
+  expect ada.texts(css(".prizes li"))
+    == ["Rainbow under 24", "Gold 24 squares", "Silver up to 48", "Bronze any size"]
+
+  larger = match_of(beatable().swapped(), full_steps: 0)
+  gold = "A match of 24 squares wins the gold ribbon!"
+  expect status_on(reply, larger) == "{gold} There's a smaller one."
+  expect status_on(link_to(larger.pair()), larger) == "{gold} We know of none smaller."
 }
 
 test "a result that a longer search can't settle stays best known"

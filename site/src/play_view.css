@@ -10,6 +10,13 @@
   justify-content: center;
 }
 
+/* A friend's result goes above the rest. */
+.is-reply {
+  --board: minmax(0, max(400px, 100dvh - 418px));
+  grid-template-areas: "reply reply reply" "left stage right" "left prize right" "bar bar bar";
+  grid-template-rows: auto auto 1fr auto;
+}
+
 .left { grid-area: left; }
 .right { grid-area: right; }
 .prize { grid-area: prize; }
@@ -74,6 +81,7 @@
     gap: 16px;
   }
 
+  .is-reply { grid-template-areas: "reply reply" "stage stage" "left right" "bar bar" "prize prize"; }
   .stage { grid-template: 150px / 190px minmax(0, 400px); gap: 16px; justify-content: center; }
   .drawing { order: -1; align-self: center; }
   .tag, .letter { align-self: center; text-align: left; }
@@ -82,6 +90,7 @@
 
 @media (max-width: 640px) {
   .play { grid-template: "stage" "left" "right" "bar" "prize" / 100%; }
+  .is-reply { grid-template-areas: "reply" "stage" "left" "right" "bar" "prize"; }
   .stage { grid-template-columns: 124px minmax(0, 1fr); gap: 12px; }
   .tag, .letter { font-size: 0.875rem; line-height: 1.3; }
   .tag h2 { margin-bottom: 4px; font-size: 1.05rem; }

@@ -8,6 +8,7 @@ import ./letter { Letter }
 import ./lock_view { Lock }
 import ./offer { Offer }
 import ./prize_view { Prizes }
+import ./reply_view { FriendsResult }
 import ./ribbon { ribbon_for }
 import ./ribbon_view { Rosette }
 import ./saves
@@ -48,13 +49,16 @@ pub view Play(chest: Chest, offer: Offer, is_from_friend: Bool) {
     Window.scroll_into_view("stage")
   }
 
-  <main class="play">
+  <main class="play" class.is-reply={chest.carried is not none}>
     <Shortcuts game={edit @game}/>
+    if chest.carried is some(carried) {
+      <FriendsResult carried={carried} letter={chest.letter} is_unlocked={@best is not none}/>
+    }
     <Stage game={@game} offer={offer} letter={chest.letter}/>
     <div class="left"><Lock game={edit @game} side={:left}/></div>
     <div class="right"><Lock game={edit @game} side={:right}/></div>
     <div class="bar">
-      <p role="status">{status(@game, offer, @best)}</p>
+      <p role="status">{status(@game, offer, @best, chest.carried)}</p>
       <Tools
         game={edit @game}
         chest={chest}

@@ -1,5 +1,6 @@
 // The sentences that tell the player how things stand.
 import ./boards { Boards, Side }
+import ./carried { Carried }
 import ./game { Game }
 import ./hint { Hint }
 import ./offer { Offer }
@@ -14,11 +15,11 @@ pub fn standing(offer: Offer) -> Str {
   if offer.is_proven_smallest { "proven smallest" } else { "best known" }
 }
 
-// `best` is the player's smallest match so far.
-pub fn status(game: Game, offer: Offer, best: Boards?) -> Text {
+// `best` is the player's smallest match so far, and `carried` is a friend's, if this is a reply.
+pub fn status(game: Game, offer: Offer, best: Boards?, carried: Carried?) -> Text {
   boards = game.shown()
   if game.is_open() and ribbon_for(boards, offer) is some(ribbon) {
-    outlook = outlook_for(boards, offer, best)
+    outlook = outlook_for(boards, offer, best, carried)
     return "A match of {squares(boards.area())} wins the {ribbon.name} ribbon! {outlook}"
   }
 
@@ -49,12 +50,18 @@ fn explain(hint: Hint) -> Text {
 }
 
 // Each of these sentences is a promise, and is only said when it's true.
-fn outlook_for(boards: Boards, offer: Offer, best: Boards?) -> Str {
+fn outlook_for(boards: Boards, offer: Offer, best: Boards?, carried: Carried?) -> Str {
   spec area = boards.area()
-  spec knows_smaller = offer.best.area() < area or (best is some(mine) and mine.area() < area)
+  spec locks = offer.best.pair()
+  spec friends_is_smaller = carried is some(theirs)
+    and (theirs.boards.pair() == locks or theirs.boards.pair().swapped() == locks)
+    and theirs.boards.area() < area
+  spec knows_smaller =
+    offer.best.area() < area or (best is some(mine) and mine.area() < area) or friends_is_smaller
   claim if result == "None is smaller." { offer.best.pair().needs_at_least(area) }
   claim if result == "We know of none smaller." { not knows_smaller }
   claim if result == "There's a smaller one." { knows_smaller }
+  claim if friends_is_smaller and area >= offer.best.area() { result == "There's a smaller one." }
   claim (result == "You beat our best.") == (area < offer.best.area())
 
   // There's no other sentence, so one that's reworded has to be claimed afresh.
@@ -64,5 +71,11 @@ fn outlook_for(boards: Boards, offer: Offer, best: Boards?) -> Str {
   if boards.area() < offer.best.area() { return "You beat our best." }
   smallest = min(offer.best.area(), best?.area() else boards.area())
   if smallest < boards.area() { return "There's a smaller one." }
+  if carried is some(theirs)
+      and theirs.is_for(offer.best.pair())
+      and theirs.boards.area() < boards.area() {
+    return "There's a smaller one."
+  }
+
   if offer.is_proven_smallest { "None is smaller." } else { "We know of none smaller." }
 }

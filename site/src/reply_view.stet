@@ -1,0 +1,35 @@
+// How a friend did on the chest that their reply answers.
+import widgets/dialog
+import ./carried { Carried }
+import ./letter { Letter }
+import ./locksmith
+import ./pair_view { TwoTiles }
+import ./prize_view { MatchPicture }
+import ./ribbon_view { EarnedRibbon }
+import ./wording { squares }
+
+// Their outline stays a secret until the reply has been unlocked.
+pub view FriendsResult(carried: Carried, letter: Letter, is_unlocked: Bool) {
+  var is_looking = false
+  live title = "How {letter.sender()} opened your chest"
+
+  task find_ribbon { await locksmith.examine(carried.boards.pair()) }
+
+  <section class="reply" aria-label={@title}>
+    <p>"{letter.subject()} opened your chest with {squares(carried.boards.area())}"</p>
+    <div class="details">
+      <TwoTiles pair={carried.boards.pair()}/>
+      <EarnedRibbon boards={carried.boards}/>
+    </div>
+    <div class="see-how">
+      if is_unlocked { <button on.click={@is_looking = true}>"See how"</button> }
+    </div>
+  </section>
+  if is_unlocked and @is_looking {
+    <dialog.Dialog aria-label={@title} on.close={@is_looking = false}>
+      <h2>{@title}</h2>
+      <MatchPicture boards={carried.boards}/>
+      <footer><button on.click={@is_looking = false}>"Close"</button></footer>
+    </dialog.Dialog>
+  }
+}
