@@ -22,7 +22,14 @@
 .prize { grid-area: prize; }
 
 /* The stage's height is fixed, so that the boards stay put when the chest opens or shuts. */
-.stage { grid-area: stage; display: grid; grid-template: 184px auto / 100%; justify-items: center; }
+.stage {
+  grid-area: stage;
+  display: grid;
+  grid-template: 194px auto / 100%;
+  justify-items: center;
+  scroll-margin: 8px;
+}
+
 .drawing { position: relative; width: 100%; max-width: 250px; }
 .pin { position: absolute; top: 54%; left: 38%; width: 24%; animation: pop 400ms 1s backwards; }
 
@@ -32,18 +39,20 @@
 .tag b { color: var(--foreground); }
 
 .letter {
+  --paper: #fffdf6;
+  --strip: 18px;
   align-self: end;
   z-index: 1;
   width: 100%;
   max-height: 100%;
   margin: 0;
-  padding: 12px 16px;
+  padding: 10px 14px 0;
   overflow: auto;
   border: 6px solid;
   border-image: repeating-linear-gradient(
     -45deg, #f4694f 0 10px, #fffdf6 0 16px, #22b2c2 0 26px, #fffdf6 0 32px
   ) 6;
-  background: #fffdf6;
+  background: var(--paper);
   color: #3b2a52;
   font: italic 1rem/1.3 Georgia, "Liberation Serif", serif;
   overflow-wrap: anywhere;
@@ -54,6 +63,30 @@
 
 .letter p { margin: 0; white-space: pre-line; }
 .letter footer { margin-top: 4px; text-align: right; font-weight: 700; }
+
+/* This sticks to the bottom while there's more below. The blank strip that ends the letter covers it. */
+.more {
+  position: sticky;
+  bottom: 0;
+  height: var(--strip);
+  margin-inline: -14px;
+  background: #3b2a52;
+  color: var(--paper);
+  font: 700 0.75rem / var(--strip) var(--font-sans);
+  text-align: center;
+}
+
+.more::before { content: "Scroll for more ↓"; }
+
+.letter::after {
+  content: "";
+  position: relative;
+  display: block;
+  height: var(--strip);
+  margin: calc(-1 * var(--strip)) -14px 0;
+  background: var(--paper);
+  box-shadow: 0 0 0 1px var(--paper);
+}
 
 .bar {
   grid-area: bar;
@@ -82,7 +115,7 @@
   }
 
   .is-reply { grid-template-areas: "reply reply" "stage stage" "left right" "bar bar" "prize prize"; }
-  .stage { grid-template: 150px / 190px minmax(0, 400px); gap: 16px; justify-content: center; }
+  .stage { grid-template: 184px / 190px minmax(0, 400px); gap: 16px; justify-content: center; }
   .drawing { order: -1; align-self: center; }
   .tag, .letter { align-self: center; text-align: left; }
   .prize { width: min(100%, 440px); margin: auto; }
@@ -91,7 +124,7 @@
 @media (max-width: 640px) {
   .play { grid-template: "stage" "left" "right" "bar" "prize" / 100%; }
   .is-reply { grid-template-areas: "reply" "stage" "left" "right" "bar" "prize"; }
-  .stage { grid-template-columns: 124px minmax(0, 1fr); gap: 12px; }
+  .stage { grid-template: 204px / 96px minmax(0, 1fr); gap: 12px; }
   .tag, .letter { font-size: 0.875rem; line-height: 1.3; }
   .tag h2 { margin-bottom: 4px; font-size: 1.05rem; }
   .bar { flex-direction: column; padding: 6px; font-size: 0.8rem; text-align: center; }

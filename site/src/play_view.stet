@@ -105,6 +105,7 @@ view Stage(game: Game, offer: Offer, letter: Letter) {
       <blockquote class="letter" tabindex="0">
         <p>{letter.message}</p>
         <footer>"from {letter.sender()}"</footer>
+        <div class="more" aria-hidden="true"></div>
       </blockquote>
     } else {
       <div class="tag">
