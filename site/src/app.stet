@@ -65,6 +65,11 @@ view Page() {
 view Examined(chest: Chest, is_from_friend: Bool) {
   task examine { await locksmith.examine(chest.pair) }
 
+  // The page keeps its place when only the # changes, and the chest's row may have been far down.
+  task start_at_the_top {
+    if is_from_friend { Window.scroll("html", 0, 0) }
+  }
+
   match locksmith.finding(chest.pair) {
     :found(offer) => <Play chest={chest} offer={offer} is_from_friend={is_from_friend}/>
     :pending => <Notice title="Trying the locks…">
@@ -78,6 +83,8 @@ view Examined(chest: Chest, is_from_friend: Bool) {
 
 // The address may have outlived the match, if that was never saved.
 view WriteBack(chest: Chest) {
+  task start_at_the_top { Window.scroll("html", 0, 0) }
+
   if saves.best(chest) is not none {
     <Workshop key={chest.id} answered={copy chest}/>
   } else {

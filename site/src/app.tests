@@ -1,8 +1,10 @@
-import test_tabs { BrowserTab, becomes_true, css, wait }
+import json
+import test_tabs { BrowserTab, becomes_true, css, open_blank_tab, wait }
 import ./letter { Letter }
 import ./link { pack }
 import ./pictures { pair_of, twelve_squares }
 import ./playing { go_to, link_to, open_first_chest, open_page, unsettled }
+import ./progress { Progress }
 
 with test_tabs
 
@@ -17,6 +19,60 @@ test "each screen fits a phone and a tablet" {
       expect not tab.overflows_horizontally(css("html"))
     }
   }
+}
+
+// Its sender's name is as wide as a name can be.
+fn wide_reply(number: Int) -> Text {
+  letter = Letter { from: "W".repeat(24), message: "Number {number}" }
+  pack(pair_of(:stick, :corner), letter, best: twelve_squares())
+}
+
+fn open_with_replies(count: Int) -> BrowserTab {
+  won = Progress { best: twelve_squares().layout() }
+  save = Map.of(List.filled_by(count, number => wide_reply(number)), id => (id, won))
+  tab = open_blank_tab()
+  tab.set_reduced_motion(true)
+  tab.store(:local, "progress", json.encode(save))
+  go_to(tab, "friends")
+  tab
+}
+
+test "the list, a reply and writing back fit a phone and a tablet" {
+  set_time_limit(2m)
+  tab = open_with_replies(2)
+  for fragment in ["friends", wide_reply(0), "write-back-{wide_reply(0)}"] {
+    go_to(tab, fragment)
+    for width in [340, 390, 660, 1080] {
+      tab.resize(width, 800)
+      expect (width, tab.overflows_horizontally(css("html"))) == (width, false)
+    }
+  }
+}
+
+test "on a phone, the last of two hundred rows shows its chest from the top, as does Write back" {
+  set_time_limit(3m)
+  tab = open_with_replies(200)
+  tab.resize(390, 800)
+  expect tab.count(css("main li .ribbon-silver")) == 200
+  tab.click(css("main li:last-child a"))
+  expect tab.address() == "/#{wide_reply(0)}" and tab.bounding_box(css("h1")).y >= 0.0
+  tab.click("Put it back")
+  tab.click("Write back")
+  expect tab.is_visible("Your message") and tab.bounding_box(css("h1")).y >= 0.0
+}
+
+test "on a phone, the boards stay put when a reply opens" {
+  set_time_limit(2m)
+  tab = open_with_replies(0)
+  tab.resize(390, 800)
+  go_to(tab, wide_reply(0))
+  before = depth_of_the_boards(tab)
+  open_first_chest(tab)
+  expect tab.is_visible("See how") and depth_of_the_boards(tab) == before
+}
+
+fn depth_of_the_boards(tab: BrowserTab) -> F64 {
+  (tab.bounding_box(css(".side-left .board")).y - tab.bounding_box(css("h1")).y).round()
 }
 
 test "on a phone, the chest comes into view when it opens" {
@@ -81,4 +137,11 @@ test "on a phone, the shelf scrolls to the current chest" {
 test "random clicks and keys break nothing" {
   set_time_limit(2m)
   open_page(each("/", "/#workshop")).run_random_steps(60)
+}
+
+test "random clicks and keys break nothing among friends' chests" {
+  set_time_limit(2m)
+  tab = open_with_replies(3)
+  go_to(tab, each("friends", wide_reply(0)))
+  tab.run_random_steps(60)
 }

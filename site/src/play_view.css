@@ -129,4 +129,7 @@
   .tag h2 { margin-bottom: 4px; font-size: 1.05rem; }
   .bar { flex-direction: column; padding: 6px; font-size: 0.8rem; text-align: center; }
   .tools button { gap: 4px; padding-inline: 8px; font-size: 0.85rem; }
+
+  /* With both Hint and Write back, the tools fit on one line only without their icons. */
+  .tools:has(> :nth-child(5)) :global(svg) { display: none; }
 }

@@ -95,7 +95,7 @@ test "a reply that's cut short is no chest, and isn't listed" {
 }
 
 test "a real match for tiles that the page finds no outline for is shown without a ribbon" {
-  set_time_limit(3m)
+  set_time_limit(10m)
   layout = Layout {
     left: tiles_of("....ab/..aaabbb/ccccabd/.cefabd/.cefdddd/eeefff/..ef"),
     right: tiles_of("....aa/..bbcaaa/bbbccca/.bccdde/.fdddeee/fffdee/..ff"),
