@@ -145,3 +145,10 @@ test "random clicks and keys break nothing among friends' chests" {
   go_to(tab, each("friends", wide_reply(0)))
   tab.run_random_steps(60)
 }
+
+test "How to play explains the list and writing back" {
+  tab = open_page("/")
+  tab.click("How to play")
+  expect tab.texts(css("dialog h3")) == ["From friends", "Writing back"]
+  for control in ["Remove", "Write back", "See how"] { expect tab.has_text(css("dialog"), control) }
+}

@@ -43,4 +43,12 @@ view Rules() {
     <li>"Without a mouse, Tab to a board, and use the arrow keys and Enter."</li>
   </ul>
   <div class="wide-only"><shortcuts.Sheet commands={commands}/></div>
+  <h3>"From friends " <Icon name={icons.inbox}/></h3>
+  <p>
+    "When you open a friend's link, their chest is kept under “From friends”. Press its row to go back to it. “Remove” takes the row off and keeps your tiles, and opening the link again brings it back."
+  </p>
+  <h3>"Writing back"</h3>
+  <p>
+    "Once you've opened a friend's chest, press “Write back” to send one in return. Its link also carries your best match, so they see how you did. When you've opened a reply, “See how” shows your friend's tiles."
+  </p>
 }
