@@ -38,12 +38,31 @@ pub fn Ledger.record(edit self, id: Str, boards: Boards, now: Moment) {
   @unsaved[id] = boards.pair()
 }
 
-pub fn Ledger.open_link(edit self, id: Str, now: Moment) { @relist(id, opening(@next_time(now))) }
+pub fn Ledger.open_link(edit self, id: Str, now: Moment) {
+  claim @has_the_same_tiles(old self)
 
-pub fn Ledger.remove_row(edit self, id: Str, now: Moment) { @relist(id, removal(@next_time(now))) }
+  @relist(id, opening(@next_time(now)))
+}
+
+pub fn Ledger.remove_row(edit self, id: Str, now: Moment) {
+  claim @has_the_same_tiles(old self) and @progress(id).in_the_list().is_removed()
+
+  @relist(id, removal(@next_time(now)))
+}
+
+spec fn Ledger.has_the_same_tiles(self, other: Ledger) -> Bool {
+  every id: Text {
+    @progress(id).latest == other.progress(id).latest
+      and @progress(id).best == other.progress(id).best
+  }
+}
 
 // A change comes after all that this tab has seen, even if the clock has been set back since.
 fn Ledger.next_time(self, now: Moment) -> Moment {
+  claim every _, progress in @chests {
+    if progress.in_the_list().last_change() is some(last) { result >= last + 1ms }
+  }
+
   var time = now
   for _, progress in @chests {
     if progress.in_the_list().last_change() is some(last) { time = max(time, last + 1ms) }
@@ -71,12 +90,7 @@ fn Ledger.relist(edit self, id: Str, change: Listing) {
 pub fn Ledger.catch_up(edit self, saved: Map<Text, Progress>) {
   claim @unsaved == old @unsaved and @unsaved_listings == old @unsaved_listings
   claim every id: Text {
-    moved = if @unsaved.get(id) is some(pair) {
-      some((old self).caught_up(id, pair, saved))
-    } else {
-      saved.get(id)
-    }
-
+    moved = (old self).with_unsaved_moves(saved).get(id)
     @chests.get(id)
       == if @unsaved_listings.get(id) is some(listing) {
         some((moved else unplayed).relisted(listing))
@@ -85,14 +99,28 @@ pub fn Ledger.catch_up(edit self, saved: Map<Text, Progress>) {
       }
   }
 
-  var chests = copy saved
-  for id, pair in @unsaved { chests[id] = @caught_up(id, pair, saved) }
+  var chests = @with_unsaved_moves(saved)
   for id, listing in @unsaved_listings {
     chests[id] = (chests.get(id) else unplayed).relisted(listing)
   }
 
   @chests = chests
   @saved = saved
+}
+
+fn Ledger.with_unsaved_moves(self, saved: Map<Text, Progress>) -> Map<Text, Progress> {
+  claim every id: Text {
+    result.get(id)
+      == if @unsaved.get(id) is some(pair) {
+        some(@caught_up(id, pair, saved))
+      } else {
+        saved.get(id)
+      }
+  }
+
+  var chests = copy saved
+  for id, pair in @unsaved { chests[id] = @caught_up(id, pair, saved) }
+  chests
 }
 
 fn Ledger.caught_up(self, id: Str, pair: Pair, saved: Map<Text, Progress>) -> Progress {
