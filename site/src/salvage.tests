@@ -1,6 +1,7 @@
 import ./chest { Chest, shelf }
 import ./letter { Letter }
 import ./link { pack }
+import ./listing { opening }
 import ./offer { find_offer }
 
 fn solved(chest: Chest) -> Progress {
@@ -12,7 +13,9 @@ fn solved(chest: Chest) -> Progress {
 fn whole_save() -> Map<Text, Progress> {
   link = pack(shelf[0].pair, Letter { from: "Ada", message: "Tea at four?" })
   chests = [shelf[0], shelf[11], Chest { ..shelf[0], id: link }, shelf[1]]
-  Map.of(chests, chest => (chest.id, solved(chest)))
+  var save = Map.of(chests, chest => (chest.id, solved(chest)))
+  save[link] = solved(shelf[0]).relisted(opening(Moment.from_seconds(1_700_000_000)))
+  save
 }
 
 test "what the page has written reads back whole" {
