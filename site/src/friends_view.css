@@ -1,7 +1,13 @@
 .friends { width: min(100%, 820px); margin-inline: auto; }
 h2 { margin: 6px 0 14px; font-size: 1.3rem; text-align: center; outline: none; }
+
+.find { display: flex; align-items: end; gap: 8px; margin-bottom: 12px; }
+.find label { flex: 1; min-width: 0; }
+.find input { height: 44px; background: var(--panel); font-size: 1rem; }
+.find p { flex: none; width: 9.5em; margin: 0; line-height: 44px; text-align: end; white-space: nowrap; }
+
 ul { display: grid; grid-template-columns: 100%; gap: 8px; margin: 0; padding: 0; list-style: none; }
-li { display: flex; align-items: center; gap: 8px; }
+li:not([hidden]) { display: flex; align-items: center; gap: 8px; }
 
 a {
   flex: 1;
@@ -22,6 +28,8 @@ a {
 a:hover { border-color: var(--primary); }
 .sender { overflow-wrap: anywhere; }
 .best { display: flex; align-items: center; gap: 8px; }
+.excerpt { grid-column: 1 / -1; overflow-wrap: anywhere; }
+mark { border-radius: 4px; background: var(--glow); color: var(--felt); }
 
 @media (max-width: 760px) {
   a { grid-template-columns: 100%; padding-inline: 10px; font-size: 0.875rem; }

@@ -2,13 +2,21 @@
 import ./chest { Chest }
 import ./locksmith
 import ./pair_view { TwoTiles }
+import ./passage { Passage }
 import ./ribbon_view { EarnedRibbon }
 import ./saves
-import ./wording { squares }
+import ./sieve { Searchable, Showing }
+import ./wording { squares, tally }
 
 pub view Friends() {
+  var text = ""
   live chests = saves.from_friends()
-  live opened = @chests.filter(chest => saves.best(chest) is not none).map(chest => chest.pair)
+  live unlocked = @chests.filter(chest => saves.best(chest) is not none)
+  live opened = @unlocked.map(chest => chest.pair)
+  live typed = Passage(@text)
+  live searchables = @chests.map(chest => Searchable(chest, @unlocked.has(chest)))
+  live showings = @searchables.map(searchable => searchable.showing(@typed))
+  live found = @showings.count(showing => showing != :hidden)
 
   // A search can take seconds, so the rows don't wait for their ribbons.
   task find_ribbons {
@@ -23,13 +31,23 @@ pub view Friends() {
     }
   }
 
+  // The field goes with the last row, and its text mustn't hide the next one to arrive.
+  task forget_the_text {
+    run while @chests.is_empty()
+
+    @text = ""
+  }
+
   // The focus goes to the row that takes its place, and not to that row's own Remove.
   fn remove(chest: Chest, position: Int) {
+    rows_above = @showings.first_items(position).count(showing => showing != :hidden)
     saves.remove_row(chest)
     if @chests.is_empty() {
       Window.focus("friends-heading")
+    } else if @found == 0 {
+      Window.focus("find-a-chest")
     } else {
-      Window.focus_match(".friends li > a", min(position, @chests.size - 1))
+      Window.focus_match(".friends li:not([hidden]) > a", min(rows_above, @found - 1))
     }
   }
 
@@ -40,17 +58,41 @@ pub view Friends() {
         "No chests yet. When you open a link that a friend has sent you, their chest is kept here."
       </p>
     } else {
+      <div class="find" role="search">
+        <Field text={edit @text}/>
+        <p role="status">
+          if not @typed.is_blank() { {tally(@found, @chests.size)} }
+        </p>
+      </div>
       <ul>
-        for position, chest in @chests { <Row chest={chest} on.remove={remove(chest, position)}/> }
+        for position, chest in @chests {
+          <Row chest={chest} showing={@showings[position]} on.remove={remove(chest, position)}/>
+        }
       </ul>
     }
   </main>
 }
 
-view Row(chest: Chest, on.remove) {
+// The browser is asked not to remember or correct what's typed.
+view Field(edit text: Text) {
+  <label>
+    "Find a chest"
+    <input
+      id="find-a-chest"
+      type="search"
+      autocomplete="off"
+      autocapitalize="off"
+      spellcheck="false"
+      value={edit @text}
+      on.keydown.escape={@text = ""}
+    />
+  </label>
+}
+
+view Row(chest: Chest, showing: Showing, on.remove) {
   live best = saves.best(chest)
 
-  <li>
+  <li hidden={showing == :hidden}>
     <a href="#{chest.id}">
       <b class="sender">{chest.letter.subject()}</b>
       <span class="locks"><TwoTiles pair={chest.pair}/></span>
@@ -61,6 +103,9 @@ view Row(chest: Chest, on.remove) {
           <span class="muted">"Not opened yet"</span>
         }
       </span>
+      if showing is :quoting(excerpt) {
+        <span class="excerpt">{excerpt.before}<mark>{excerpt.marked}</mark>{excerpt.after}</span>
+      }
     </a>
     <button aria-label="Remove the chest from {chest.letter.sender()}" on.click={on.remove()}>
       "Remove"

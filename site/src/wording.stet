@@ -8,6 +8,11 @@ import ./ribbon { ribbon_for }
 
 pub fn squares(count: Int) -> Text { count.with_noun("square", "squares") }
 
+// How many of the list's chests were found.
+pub fn tally(found: Int, listed: Int) -> Text {
+  if found == 0 { "No chest found." } else { "{found} of {listed.with_noun("chest", "chests")}" }
+}
+
 // What the page calls its own result.
 pub fn standing(offer: Offer) -> Str {
   claim result == "best known" or offer.best.pair().needs_at_least(offer.best.area())
