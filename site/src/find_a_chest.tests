@@ -214,3 +214,13 @@ test "the focus goes to the next row that shows, though hidden ones are above" {
   tab.press_in("Remove the chest from a friend", "enter")
   expect shown(tab).last() == "2 of 3 chests" and tab.is_focused(css("main li:nth-child(2) a"))
 }
+
+test "leaving the site empties the field, in case the browser keeps the page" {
+  set_time_limit(2m)
+  tab = open_list(bos_chests())
+  for _ in 0..2 {
+    expect find(tab, "friend") == [row_3, "1 of 4 chests"]
+    tab.fire_event(css("body"), "pagehide")
+    expect tab.value(field) == "" and shown(tab) == [row_1, row_2, row_3, row_4]
+  }
+}

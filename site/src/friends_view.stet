@@ -75,6 +75,14 @@ pub view Friends() {
 
 // The browser is asked not to remember or correct what's typed.
 view Field(edit text: Text) {
+  // After a visit to another site, Back may bring the page back just as it was left.
+  task empty_on_leaving {
+    loop {
+      await Window.wait_for(["pagehide"])
+      @text = ""
+    }
+  }
+
   <label>
     "Find a chest"
     <input
