@@ -3,7 +3,7 @@ import test_tabs { BrowserTab, becomes_true, css, open_blank_tab, wait }
 import ./letter { Letter }
 import ./link { pack }
 import ./pictures { pair_of, twelve_squares }
-import ./playing { go_to, link_to, open_first_chest, open_page, unsettled }
+import ./playing { go_to, link_to, open_first_chest, open_page, open_with_save, unsettled }
 import ./progress { Progress }
 
 with test_tabs
@@ -59,6 +59,38 @@ test "on a phone, the last of two hundred rows shows its chest from the top, as 
   tab.click("Put it back")
   tab.click("Write back")
   expect tab.is_visible("Your message") and tab.bounding_box(css("h1")).y >= 0.0
+}
+
+test "on a phone, typing picks from two hundred rows, which fit, and moves nothing above them" {
+  set_time_limit(3m)
+  tab = open_with_replies(200)
+  tab.resize(340, 800)
+  top = tab.bounding_box(css("main ul")).y
+  tab.tap("Find a chest")
+  for (key, count) in [("r", 200), ("space", 200), ("1", 111), ("9", 11), ("7", 1)] {
+    tab.press(key)
+    expect tab.texts(css("main [role=status]")) == ["{count} of 200 chests"]
+    expect tab.texts(css("main mark")).size == count
+    expect not tab.overflows_horizontally(css("html")) and tab.bounding_box(css("main ul")).y == top
+  }
+
+  tab.tap(css("main li:not([hidden]) a"))
+  expect tab.address() == "/#{wide_reply(197)}"
+}
+
+test "on a phone, a line with no spaces stays inside its row" {
+  set_time_limit(2m)
+  letter = Letter { from: "Ada", message: "W".repeat(200) }
+  tab = open_with_save(pack(pair_of(:stick, :corner), letter), Progress {
+    best: twelve_squares().layout(),
+  })
+
+  go_to(tab, "friends")
+  tab.resize(340, 800)
+  tab.type("Find a chest", "w".repeat(200))
+  expect tab.texts(css("main mark")) == [letter.message]
+  expect not tab.overflows_horizontally(css("main li a"))
+    and not tab.overflows_horizontally(css("html"))
 }
 
 test "on a phone, the boards stay put when a reply opens" {

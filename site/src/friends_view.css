@@ -1,10 +1,11 @@
 .friends { width: min(100%, 820px); margin-inline: auto; }
 h2 { margin: 6px 0 14px; font-size: 1.3rem; text-align: center; outline: none; }
 
-.find { display: flex; align-items: end; gap: 8px; margin-bottom: 12px; }
-.find label { flex: 1; min-width: 0; }
-.find input { height: 44px; background: var(--panel); font-size: 1rem; }
-.find p { flex: none; width: 9.5em; margin: 0; line-height: 44px; text-align: end; white-space: nowrap; }
+.find { position: relative; margin-bottom: 12px; }
+.find input { height: 44px; background-color: var(--panel); font-size: 1rem; }
+
+/* The count shares the label's line, so that nothing moves when it appears. */
+.find p { position: absolute; top: 0; inset-inline-end: 0; margin: 0; }
 
 ul { display: grid; grid-template-columns: 100%; gap: 8px; margin: 0; padding: 0; list-style: none; }
 li:not([hidden]) { display: flex; align-items: center; gap: 8px; }
