@@ -182,5 +182,7 @@ test "How to play explains the list and writing back" {
   tab = open_page("/")
   tab.click("How to play")
   expect tab.texts(css("dialog h3")) == ["From friends", "Writing back"]
-  for control in ["Remove", "Write back", "See how"] { expect tab.has_text(css("dialog"), control) }
+  for control in ["Remove", "Find a chest", "Write back", "See how"] {
+    expect tab.has_text(css("dialog"), control)
+  }
 }

@@ -47,6 +47,9 @@ view Rules() {
   <p>
     "When you open a friend's link, their chest is kept under “From friends”. Press its row to go back to it. “Remove” takes the row off and keeps your tiles, and opening the link again brings it back."
   </p>
+  <p>
+    "Type in “Find a chest” to look for a sender, a tile or some words of a letter. It looks in a letter only once you've opened that chest. Escape empties the field."
+  </p>
   <h3>"Writing back"</h3>
   <p>
     "Once you've opened a friend's chest, press “Write back” to send one in return. Its link also carries your best match, so they see how you did. When you've opened a reply, “See how” shows your friend's tiles."
