@@ -9,6 +9,9 @@ import ./sieve { Searchable, Showing }
 import ./wording { squares, tally }
 
 pub view Friends() {
+  // Finding saves nothing.
+  claim never uses Storage.set except [saves.remove_row]
+
   var text = ""
   live chests = saves.from_friends()
   live unlocked = @chests.filter(chest => saves.best(chest) is not none)

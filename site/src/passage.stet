@@ -18,6 +18,8 @@ pub type Passage {
 pub data Excerpt { before: Text, marked: Text, after: Text }
 
 pub fn Passage.new(text: Str) -> Passage {
+  claim result.characters == characters_of(text)
+
   characters = characters_of(text)
   var codes = List<Char>(), owners = List<Int>()
   for position, character in characters {
@@ -44,6 +46,9 @@ pub fn Passage.is_blank(self) -> Bool { @codes.is_empty() }
 pub fn Passage.has(self, typed: Passage) -> Bool { first_place(@codes, typed.codes) is not none }
 
 pub fn Passage.excerpt(self, typed: Passage) -> Excerpt? {
+  claim (result is not none) == @has(typed)
+  claim if result is some(excerpt) { excerpt.is_taken_from(@characters) }
+
   at = try first_place(@codes, typed.codes)
   (start, end) = (@owners[at], @owners[at + typed.codes.size - 1] + 1)
   (from, to) = (max(start - context, 0), min(end + context, @characters.size))
@@ -52,6 +57,28 @@ pub fn Passage.excerpt(self, typed: Passage) -> Excerpt? {
     marked: @characters[start..end].join(""),
     after: @characters[end..to].join("") + ellipsis(to < @characters.size),
   }
+}
+
+// It's one unbroken piece of the text, with nothing added but "…" just where more is left out.
+pub spec fn Excerpt.is_taken_from(self, characters: [Text]) -> Bool {
+  any start in 0..=characters.size {
+    any end in start..=characters.size { @is_cut_at(characters, start, end) }
+  }
+}
+
+spec fn Excerpt.is_cut_at(self, characters: [Text], start: Int, end: Int) -> Bool {
+  0 <= start <= end <= characters.size
+    and @marked == characters[start..end].join("")
+    and (if start > 20 {
+      @before == "…" + characters[start - 20..start].join("")
+    } else {
+      @before == characters[0..start].join("")
+    })
+    and (if end + 20 < characters.size {
+      @after == characters[end..end + 20].join("") + "…"
+    } else {
+      @after == characters[end..characters.size].join("")
+    })
 }
 
 fn ellipsis(is_cut: Bool) -> Str {
