@@ -182,6 +182,15 @@ test "a letter is looked in only once it has been unlocked, and then even if its
   expect not is_chest_open(player) and shown(list) == ["{row_1} | Ada's [secret]", "1 of 1 chest"]
 }
 
+test "unlocking one chest doesn't unlock another with the same sender and tiles" {
+  set_time_limit(2m)
+  var chests = bos_chests()
+  chests[3].1 = Progress {}
+  tab = open_list(chests)
+  expect find(tab, "at four")
+    == ["{row_1} | …e café on Mill Lane [at four]. Don't forget your …", "1 of 4 chests"]
+}
+
 test "the field goes with the last row, and comes back empty" {
   set_time_limit(2m)
   tab = open_list(bos_chests()[..1])
