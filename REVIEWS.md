@@ -70,3 +70,63 @@ All of it was on `stet build` in headless Chromium, with a mouse, keys and an em
 - **Narrow phones.** README.md says that an ordinary letter shows whole on a phone. At 320 px the birthday
   letter in app.tests has to be scrolled by about three lines. At 360 px the header's third button already
   wraps onto a line of its own.
+
+## 2027-01-08, at 05f9e29
+
+I looked where the review above didn't, and found four bugs. The code is the same, so its three still stand.
+Nothing opened a chest wrongly or lost a best match.
+
+### What I tried
+
+All of it was on `stet build` in headless Chromium, with a mouse, keys and an emulated phone.
+
+- 2,000 random clicks, drags, keys and reloads on three pairs. After each, the glow, the tiles' shapes, the open
+  chest, the best and the save agreed with a model of my own. The chest was open after 17 of them.
+- Buttons and rows pressed twice, two fingers, a long press, short windows, high contrast, and other keyboards.
+- Several links opened at once, storage that's blocked, and a subfolder over plain HTTP with a query.
+- 19 odd or forged addresses, and a message with a NUL and half an emoji.
+- The longer search for all 21 best known pairs that aren't on the shelf, which took at most 23 s. Leaving in the
+  middle of one, and changing tiles quickly in the workshop.
+- With 200 chests of 100 squares saved, loading took 1 s and a move 0.1 to 0.3 s.
+
+### Bugs, worst first
+
+1. **Links that are opened together lose their rows, with no warning.**
+   - Input: open five different friends' links in five new tabs at once, as "Open all" does for bookmarks. Wait
+     until all are playable, close them, and look at "From friends". I opened them by `Target.createTarget`.
+   - Right: five rows, since "a link's chest is listed as soon as it's playable". README.md allows a loss only
+     if two tabs save "within a few milliseconds".
+   - Seen: one to four rows, in all 14 tries. Two links lost one in 6 of 14 tries. Five that were opened 50 ms
+     apart lost one in 6 of 8, and one lost arrival was 66 ms from the nearest other. At 150 ms apart none was lost.
+2. **In a friend's chest, a second press on Redo clears the boards, and one on Undo redoes.**
+   - Input: in a window 1,400 px wide, go to `#for-you-Ke-XXLhSgGnxvBsA3Y4CCNce3UKxlA` and make a match. Lay two more
+     Sticks, and press Undo twice. Now press Redo twice, half a second apart, without moving the mouse.
+   - Right: both Sticks come back, as they do in the shelf's chest 1, which has the same locks.
+   - Seen: after the first press the buttons have moved over by one, so the second is on Clear. Both boards are
+     emptied. Undo brings them back, but the second Stick can't be redone. Likewise, four presses on Undo from a
+     match are Undo, Redo, Undo, Redo. That doesn't happen at 390 px.
+3. **With fingers, Turn and Flip don't reach a held tile, and trying takes the tile away.**
+   - Input: on a phone, lay a Stick in chest 1. Hold it with one finger, tap Turn with another, and let go.
+     I sent both fingers by `Input.dispatchTouchEvent`. The test in commands.tests holds with the mouse.
+   - Right: the Stick is laid upright. README.md says that turning "works on a laid tile too, while you hold it",
+     and that "the buttons" reach a held tile. A phone has no other way to do that.
+   - Seen: nothing turns, and letting go takes the Stick off the board. During a drag, Turn and Flip do nothing.
+4. **A double click on a row lays a tile in its chest.**
+   - Input: leave that friend's chest open, and go to "From friends" in a window of 1,400 by 900. Double-click "Ada".
+   - Right: her chest shows as it was left, open, with its letter. Nobody meant to press a board.
+   - Seen: a Stick is laid where the row was, so the chest is shut, and stays so after a reload. A double tap on
+     a phone's second row lays one too.
+
+### For the owner to decide
+
+- **"Send one", after trying a reply, leads to a different message.** Write `for Cy only` in the workshop. Write
+  back to Ada, press "Try it first", and open it. The one button that leads on is "Send one", and that shows the
+  workshop with `for Cy only`. The reply to Ada is reached by Back.
+- **On a phone, "Try it first" starts at the bottom of the page.** At 390 by 844, the chest, its tag and the top of
+  the left board are off the screen. A friend's link and "Write back" start at the top.
+- **R doesn't turn the tile on a Russian keyboard,** though Ctrl+Z works there.
+- **In a short window, the arrow keys take the cursor out of sight.** The page doesn't follow it. The bottom row is
+  hidden at 960 by 500, and the bottom three at 683 by 330, which is a small laptop at 200%.
+- **The save's key is plain `progress`, which every folder of a host shares.** README.md says that the page "can be
+  served from any folder". With another page's `{"level":7}` under that key, it warns of damage, and the first move
+  puts that text under `progress.unread` and writes over it.
