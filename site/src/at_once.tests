@@ -1,0 +1,79 @@
+// Tabs that act so close together that none has heard what the others stored.
+import json
+import test_tabs { BrowserTab, css, open_blank_tab, wait }
+import ./letter { Letter }
+import ./link { pack }
+import ./listing { opening, removal }
+import ./pictures { pair_of, sticks_and_corners }
+import ./playing { go_to, is_warned, open_first_chest, open_page }
+import ./progress { Progress }
+
+with test_tabs
+
+fn link_from(name: Str) -> Text {
+  pack(pair_of(:stick, :corner), Letter { from: name, message: "Tea at four?" })
+}
+
+// Chest 1 has gold, Ada's has one Stick, and Bo's row has been removed.
+fn earlier_save() -> Text {
+  (gold, stick) = (sticks_and_corners("aaa/bbb", "aab/abb"), sticks_and_corners("aaa", ""))
+  time = Moment.from_seconds(1_790_000_000)
+  var save = Map<Text, Progress>()
+  save["1"] = Progress { latest: gold.layout(), best: gold.layout() }
+  save[link_from("Ada")] = Progress { latest: stick.layout(), listing: opening(time) }
+  save[link_from("Bo")] = Progress { listing: removal(time) }
+  json.encode(save)
+}
+
+fn open_list(browser: Str) -> BrowserTab {
+  tab = open_blank_tab(browser: browser)
+  tab.store(:local, "progress", earlier_save())
+  go_to(tab, "friends")
+  tab
+}
+
+type Deed = open(Text) | remove(Text) | win(Text)
+
+// Each tab acts on a copy of the save. What they wrote then reaches one browser in the given order,
+// where the last write to a key stands. This gives a tab that was showing the list there.
+fn do_at_once(deeds: [Deed]) -> BrowserTab {
+  watcher = open_list("tab")
+  tabs = List.filled_by(deeds.size, i => open_list("copy {i}"))
+  for i, deed in deeds {
+    if deed is :open(name) | :win(name) { tabs[i].visit("/#{link_from(name)}") }
+    if deed is :win(_) { open_first_chest(tabs[i]) }
+    if deed is :remove(name) { tabs[i].click("Remove the chest from {name}") }
+  }
+
+  wait(2s)
+  for tab in tabs {
+    for key in tab.stored_keys(:local) {
+      text = tab.stored(:local, key)
+      if text != earlier_save() { watcher.store(:local, key, text) }
+    }
+
+    tab.close()
+  }
+
+  watcher
+}
+
+// A new tab has to list them in the same order.
+fn senders(watcher: BrowserTab) -> List<Text> {
+  later = open_page("/#friends")
+  expect later.texts(css(".sender")) == watcher.texts(css(".sender")) and not is_warned(later)
+  later.texts(css(".sender"))
+}
+
+fn tiles_and_best(tab: BrowserTab, fragment: Str) -> List<Text> {
+  go_to(tab, fragment)
+  tab.texts(css(".tally, .your-best"))
+}
+
+test "links that are opened at once get a row each, and cost an earlier save nothing" {
+  set_time_limit(2m)
+  tab = do_at_once([:open("Cy"), :open("Di"), :open("Cy")])
+  expect senders(tab) is ["Cy", "Di", "Ada"] | ["Di", "Cy", "Ada"]
+  expect tab.is_visible("Chest 1, Stick and Corner, gold ribbon")
+  expect tiles_and_best(tab, link_from("Ada")) == ["1 tile", "0 tiles"]
+}
