@@ -1,5 +1,6 @@
 // Tabs that act so close together that none has heard what the others stored.
 import json
+import random
 import test_tabs { BrowserTab, css, open_blank_tab, wait }
 import ./letter { Letter }
 import ./link { pack }
@@ -76,4 +77,21 @@ test "links that are opened at once get a row each, and cost an earlier save not
   expect senders(tab) is ["Cy", "Di", "Ada"] | ["Di", "Cy", "Ada"]
   expect tab.is_visible("Chest 1, Stick and Corner, gold ribbon")
   expect tiles_and_best(tab, link_from("Ada")) == ["1 tile", "0 tiles"]
+}
+
+// Each kind of deed has a turn at being written last.
+test "openings, a removal and a match that come at once all stand, in whatever order they land" {
+  set_time_limit(5m)
+  var deeds: List<Deed> = [:open("Bo"), :remove("Ada"), :win("Cy"), :open("Cy"), :open("Di")]
+  last = each(0..3)
+  last_deed = deeds.remove(last)
+  var rng = random.new(u64(last))
+  rng.shuffle(edit deeds)
+
+  tab = do_at_once(deeds + [last_deed])
+  expect senders(tab).sorted() == ["Bo", "Cy", "Di"]
+  expect tiles_and_best(tab, link_from("Ada")) == ["1 tile", "0 tiles"]
+  for id in ["1", link_from("Cy")] {
+    expect tiles_and_best(tab, id) == ["2 tiles", "2 tiles", "Your best: 6 squares"]
+  }
 }
