@@ -71,7 +71,7 @@ test "an older save's links are listed, and a chest that's only been tried isn't
   expect rows(tab) == ["A friend | Mitten and Swan | Not opened yet", cy_unopened, ada_gold]
 }
 
-test "an arrival outlasts full storage, and damage to another chest's entry" {
+test "an arrival outlasts full storage, and damage to its chest's entry or another's" {
   set_time_limit(2m)
   first = open_page("/")
   first.set_storage_full(true)
@@ -89,7 +89,26 @@ test "an arrival outlasts full storage, and damage to another chest's entry" {
   expect save.put(cys_link(), json.from_int(7))
   first.store(:local, "progress", save.json())
   reload(first)
-  expect rows(first) == [ada_unopened] and is_warned(first)
+  expect rows(first) == [ada_unopened, cy_unopened] and is_warned(first)
+}
+
+test "damage to one chest's listing costs no tile or other row, and the page says so once" {
+  set_time_limit(2m)
+  tab = open_two_rows()
+  tab.store(:local, "progress.listing.{cys_link()}", each(`{"arrived_at":"20`, `{}`))
+  reload(tab)
+  expect rows(tab) == [ada_silver] and is_warned(tab)
+  tab.click("Dismiss")
+  reload(tab)
+  expect rows(tab) == [ada_silver] and not is_warned(tab)
+
+  // Her moves have saved a copy of Ada's listing with her tiles.
+  tab.store(:local, "progress.listing.{adas_link()}", "7")
+  go_to(tab, cys_link())
+  keys(tab, :left, "enter")
+  go_to(tab, "friends")
+  reload(tab)
+  expect rows(tab) == [cy_unopened, ada_silver] and is_warned(tab)
 }
 
 test "a row doesn't wait for its ribbon" {

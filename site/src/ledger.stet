@@ -2,7 +2,7 @@
 // yet.
 import ./boards { Boards, Pair }
 import ./listing { Listing, opening, removal }
-import ./progress { Progress, unplayed }
+import ./progress { Progress, unplayed, with_listings }
 
 // These all go by the chest's id.
 pub type Ledger {
@@ -99,12 +99,7 @@ pub fn Ledger.catch_up(edit self, saved: Map<Text, Progress>) {
       }
   }
 
-  var chests = @with_unsaved_moves(saved)
-  for id, listing in @unsaved_listings {
-    chests[id] = (chests.get(id) else unplayed).relisted(listing)
-  }
-
-  @chests = chests
+  @chests = with_listings(@with_unsaved_moves(saved), @unsaved_listings)
   @saved = saved
 }
 

@@ -10,7 +10,7 @@ pub data Listing {
   removed_at: Moment? = none,
 }
 
-Listing is Json
+Listing is Json { is_saved = true }
 
 pub fn opening(time: Moment) -> Listing { Listing { arrived_at: time, opened_at: time } }
 

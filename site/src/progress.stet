@@ -26,6 +26,28 @@ pub fn Progress.relisted(self, change: Listing) -> Progress {
   Progress { ..self, listing: @in_the_list().joined_with(change) }
 }
 
+// Both maps go by the chest's id.
+pub fn with_listings(
+  chests: Map<Text, Progress>,
+  listings: Map<Text, Listing>,
+) -> Map<Text, Progress> {
+  claim every id: Text {
+    result.get(id)
+      == if listings.get(id) is some(listing) {
+        some((chests.get(id) else unplayed).relisted(listing))
+      } else {
+        chests.get(id)
+      }
+  }
+
+  var joined = copy chests
+  for id, listing in listings {
+    joined[id] = (chests.get(id) else unplayed).relisted(listing)
+  }
+
+  joined
+}
+
 pub fn Progress.latest_boards(self, pair: Pair) -> Boards { Boards(pair, layout: @latest) }
 
 pub fn Progress.best_match(self, pair: Pair) -> Boards? {
