@@ -45,3 +45,40 @@ test "a pasted message that's too long stays whole, and has no link until it's b
   tab.type("Your message", shortened)
   expect sent_letter(tab) == Letter { from: "", message: shortened }
 }
+
+fn replace_by_pasting(tab: BrowserTab, field: Str, text: Str) {
+  tab.type(field, "")
+  tab.paste(field, text)
+  expect tab.value(field) == text
+}
+
+// These take one to four bytes. The browser counts the emoji as two, and a reader the accent as
+// none.
+const code_points: List<Text> = ["😀", "W", "\u{301}", "語"]
+
+// The size of a message and of a name, and the warning for each.
+const sizes: List<(Int, Int, List<Text>)> = [
+  (200, 24, ["", ""]),
+  (201, 24, ["1 character too many", ""]),
+  (2, 25, ["", "1 character too many"]),
+  (900, 26, ["700 characters too many", "2 characters too many"]),
+  (150, 0, ["", ""]),
+]
+
+test "at any length, a link has the whole letter, or there's none and the page says why" {
+  set_time_limit(3m)
+  tab = open_workshop(each(false, true))
+  for code_point in code_points {
+    for (message_size, name_size, said) in sizes {
+      (message, name) = (code_point.repeat(message_size), code_point.repeat(name_size))
+      replace_by_pasting(tab, "Your message", " {message} ")
+      replace_by_pasting(tab, "Your name", " {name} ")
+      expect warnings(tab) == said
+      if said == ["", ""] {
+        expect sent_letter(tab) == Letter { from: name, message }
+      } else {
+        expect has_no_link(tab)
+      }
+    }
+  }
+}
