@@ -1,6 +1,6 @@
 // The message inside a chest.
 
-// These count characters, and keep a letter small enough for its card.
+// These count Unicode code points, and keep a letter small enough for its card.
 pub const max_name = 24
 pub const max_message = 200
 
@@ -15,7 +15,17 @@ pub fn Letter.subject(self) -> Str {
   if @from.is_blank() { "A friend" } else { @from }
 }
 
+// How many characters it has too many.
+pub fn Letter.message_excess(self) -> Int { max(@message.char_count() - max_message, 0) }
+
+pub fn Letter.name_excess(self) -> Int { max(@from.char_count() - max_name, 0) }
+
 pub fn Letter.can_be_sent(self) -> Bool {
+  // A letter is refused for its length exactly when there's an excess to tell of.
+  claim if not @message.is_blank() and not @from.has('\n') {
+    result == (@message_excess() == 0 and @name_excess() == 0)
+  }
+
   not @message.is_blank()
     and @message.char_count() <= max_message
     and @from.char_count() <= max_name

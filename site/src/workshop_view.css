@@ -22,6 +22,7 @@ h2 { margin: 0; font-size: 1.3rem; overflow-wrap: anywhere; }
 }
 
 textarea { min-height: 84px; }
+.excess { margin: 0; font-size: 0.875rem; font-weight: 600; }
 .sharing { display: flex; flex-wrap: wrap; gap: 8px; }
 .sharing > * { flex: 1; }
 .sharing input, .sharing small { flex-basis: 100%; min-width: 0; color: var(--muted-foreground); }

@@ -50,16 +50,43 @@ pub view Workshop(answered: Chest?) {
         if @pair is some(pair) { <ChestDrawing pair={pair} is_open={false}/> }
       </div>
       <div class="verdict" role="status"><Verdict pair={@pair}/></div>
-      <label>
-        "Your message"
-        <textarea maxlength={max_message} value={edit @piece.message}></textarea>
-      </label>
-      <label>
-        "Your name" <input maxlength={max_name} placeholder="a friend" value={edit @piece.name}/>
-      </label>
+      <Fields message={edit @piece.message} name={edit @piece.name} letter={@letter}/>
       <Sharing pair={@pair} letter={@letter} answered={answered}/>
     </section>
   </main>
+}
+
+// These have no maxlength, since the browser would cut a paste short, and count an emoji as two.
+view Fields(edit message: Text, edit name: Text, letter: Letter) {
+  <div>
+    <label>
+      "Your message"
+      <textarea
+        aria-describedby="message-excess"
+        aria-invalid={letter.message_excess() > 0}
+        value={edit @message}
+      ></textarea>
+    </label>
+    <Excess id="message-excess" count={letter.message_excess()}/>
+  </div>
+  <div>
+    <label>
+      "Your name"
+      <input
+        aria-describedby="name-excess"
+        aria-invalid={letter.name_excess() > 0}
+        placeholder="a friend"
+        value={edit @name}
+      />
+    </label>
+    <Excess id="name-excess" count={letter.name_excess()}/>
+  </div>
+}
+
+view Excess(count: Int, ...p) {
+  <p class="excess danger" aria-live="polite" ...>
+    if count > 0 { "{count.with_noun("character", "characters")} too many" }
+  </p>
 }
 
 // Two locks of the same shape would open with one tile each, which is no puzzle.
@@ -122,7 +149,7 @@ view Sharing(pair: Pair?, letter: Letter, answered: Chest?) {
       <small role="status">{@notice}</small>
     } else {
       <small>
-        "A chest needs locks that open, and a message of up to {max_message} characters."
+        "A chest needs locks that open, and a message of up to {max_message} characters. A name can have {max_name}."
       </small>
     }
   </div>
