@@ -6,6 +6,8 @@
   --font-sans: ui-rounded, "Nunito", "Trebuchet MS", "Liberation Sans", sans-serif;
   --font-heading: ui-rounded, "Arial Rounded MT Bold", "Trebuchet MS", sans-serif;
   scroll-behavior: smooth;
+  /* A match can make the page just long enough to scroll, which mustn't shift the buttons. */
+  scrollbar-gutter: stable;
   --font-size: 16px;
   --radius: 12px;
   --felt: #221d42;

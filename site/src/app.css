@@ -1,10 +1,12 @@
 .page {
-  display: grid;
-  grid-template-columns: 100%;
+  --page-edge: 12px;
+  display: flex;
+  flex-direction: column;
   gap: 14px;
   max-width: 1560px;
+  min-height: 100dvh;
   margin: auto;
-  padding: 12px min(2vw, 28px);
+  padding: var(--page-edge) min(2vw, 28px);
 }
 
 header { display: flex; flex-wrap: wrap; align-items: center; gap: 8px; }
@@ -24,6 +26,6 @@ h1 span { color: light-dark(var(--tile-dark), var(--tile-light)); }
 .notice h2 { margin-bottom: 8px; font-size: 1.5rem; }
 
 @media (max-width: 640px) {
-  .page { gap: 8px; padding: 10px; }
+  .page { --page-edge: 10px; gap: 8px; padding-inline: 10px; }
   h1 { font-size: 1.2rem; }
 }

@@ -1,6 +1,7 @@
 .play {
   /* A board is as large as it can be with the whole game still in the window. */
   --board: minmax(0, max(340px, 100dvh - 350px));
+  flex: 1;
   display: grid;
   grid-template:
     "left stage right" auto
@@ -88,48 +89,59 @@
   box-shadow: 0 0 0 1px var(--paper);
 }
 
+/* The bar ends the page, and sticks just where it would rest. So its bottom left corner, which has
+   Undo, Redo and Clear, stays put however the page scrolls and whatever grows. */
 .bar {
   grid-area: bar;
   position: sticky;
-  bottom: 6px;
+  bottom: var(--page-edge);
   z-index: 2;
-  display: flex;
-  align-items: center;
+  display: grid;
+  grid-template-columns: auto 1fr auto;
+  align-items: end;
   gap: 6px 16px;
-  padding: 8px 8px 8px 18px;
+  padding: 8px;
   border: 2px solid var(--panel-edge);
   border-radius: 18px;
   background: var(--panel);
 }
 
-.bar p { flex: 1; margin: 0; font-weight: 600; }
-.tools { display: flex; flex-wrap: wrap; justify-content: center; gap: 6px; }
+.bar p { align-self: center; margin: 0; font-weight: 600; }
+.tools { display: flex; gap: 6px; }
+.next-steps { flex-wrap: wrap; justify-content: end; }
 
 @keyframes pop { from { scale: 3; rotate: -40deg; opacity: 0; } }
 @keyframes rise { from { translate: 0 150px; scale: 0.2; opacity: 0; } }
 
 @media (max-width: 1060px) {
   .play {
-    grid-template: "stage stage" "left right" "bar bar" "prize prize" / minmax(0, 1fr) minmax(0, 1fr);
+    grid-template: "stage stage" "left right" "prize prize" 1fr "bar bar" / minmax(0, 1fr) minmax(0, 1fr);
     gap: 16px;
   }
 
-  .is-reply { grid-template-areas: "reply reply" "stage stage" "left right" "bar bar" "prize prize"; }
+  .is-reply {
+    grid-template-areas: "reply reply" "stage stage" "left right" "prize prize" "bar bar";
+    grid-template-rows: auto auto auto 1fr auto;
+  }
+
   .stage { grid-template: 184px / 190px minmax(0, 400px); gap: 16px; justify-content: center; }
   .drawing { order: -1; align-self: center; }
   .tag, .letter { align-self: center; text-align: left; }
-  .prize { width: min(100%, 440px); margin: auto; }
+  .prize { width: min(100%, 440px); margin-inline: auto; }
 }
 
 @media (max-width: 640px) {
-  .play { grid-template: "stage" "left" "right" "bar" "prize" / 100%; }
-  .is-reply { grid-template-areas: "reply" "stage" "left" "right" "bar" "prize"; }
+  .play { grid-template: "stage" "left" "right" "prize" 1fr "bar" / 100%; }
+  .is-reply { grid-template: "reply" "stage" "left" "right" "prize" 1fr "bar" / 100%; }
   .stage { grid-template: 204px / 96px minmax(0, 1fr); gap: 12px; }
   .tag, .letter { font-size: 0.875rem; line-height: 1.3; }
   .tag h2 { margin-bottom: 4px; font-size: 1.05rem; }
-  .bar { flex-direction: column; padding: 6px; font-size: 0.8rem; text-align: center; }
-  .tools button { gap: 4px; padding-inline: 8px; font-size: 0.85rem; }
+  .bar { grid-template-columns: auto 1fr; gap: 6px; padding: 6px; font-size: 0.8rem; }
+  .bar p { grid-area: 1 / 1 / auto / -1; text-align: center; }
+  .tools > * { gap: 4px; padding-inline: 8px; font-size: 0.85rem; }
+}
 
-  /* With both Hint and Write back, the tools fit on one line only without their icons. */
-  .tools:has(> :nth-child(5)) :global(svg) { display: none; }
+/* With both Hint and Write back, the tools fit on one line only without their icons. */
+@media (max-width: 440px) {
+  .tools :global(svg) { display: none; }
 }

@@ -58,8 +58,9 @@ pub view Play(chest: Chest, offer: Offer, is_from_friend: Bool) {
     <div class="left"><Lock game={edit @game} side={:left}/></div>
     <div class="right"><Lock game={edit @game} side={:right}/></div>
     <div class="bar">
+      <Tools game={edit @game}/>
       <p role="status">{status(@game, offer, @best, chest.carried)}</p>
-      <Tools
+      <NextSteps
         game={edit @game}
         chest={chest}
         offer={offer}
@@ -72,7 +73,8 @@ pub view Play(chest: Chest, offer: Offer, is_from_friend: Bool) {
   </main>
 }
 
-view Tools(edit game: Game, chest: Chest, offer: Offer, can_write_back: Bool) {
+// These get pressed again and again, so they're kept apart from the buttons that come and go.
+view Tools(edit game: Game) {
   <div class="tools">
     <button disabled={not @game.can_undo()} on.click={@game.undo()}>
       <Icon name={icons.undo_2}/>"Undo"
@@ -83,6 +85,11 @@ view Tools(edit game: Game, chest: Chest, offer: Offer, can_write_back: Bool) {
     <button disabled={@game.boards.tile_count() == 0} on.click={@game.clear()}>
       <Icon name={icons.eraser}/>"Clear"
     </button>
+  </div>
+}
+
+view NextSteps(edit game: Game, chest: Chest, offer: Offer, can_write_back: Bool) {
+  <div class="tools next-steps">
     if not @game.boards.is_match() {
       <button on.click={@game.take_hint(offer.best)}>
         <Icon name={icons.lightbulb}/>"Hint"
