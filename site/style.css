@@ -6,8 +6,6 @@
   --font-sans: ui-rounded, "Nunito", "Trebuchet MS", "Liberation Sans", sans-serif;
   --font-heading: ui-rounded, "Arial Rounded MT Bold", "Trebuchet MS", sans-serif;
   scroll-behavior: smooth;
-  /* A match can make the page just long enough to scroll, which mustn't shift the buttons. */
-  scrollbar-gutter: stable;
   --font-size: 16px;
   --radius: 12px;
   --felt: #221d42;
@@ -37,6 +35,11 @@ h1, h2, h3 { font-weight: 700; }
 
 .side-left { --tile: #f4694f; --tile-dark: #b43f2f; --tile-light: #ff957d; }
 .side-right { --tile: #22b2c2; --tile-dark: #127684; --tile-light: #6ad8e2; }
+
+/* Here a chest is centered, so its buttons would shift if a match brought a scrollbar. */
+@media (width > 1060px) {
+  :root { scrollbar-gutter: stable; }
+}
 
 @media (prefers-reduced-motion: reduce) {
   :root { scroll-behavior: auto; }

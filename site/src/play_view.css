@@ -130,14 +130,18 @@
   .prize { width: min(100%, 440px); margin-inline: auto; }
 }
 
+@media (max-width: 800px) {
+  .bar { grid-template-columns: auto 1fr; }
+  .bar p { grid-area: 1 / 1 / auto / -1; text-align: center; }
+}
+
 @media (max-width: 640px) {
   .play { grid-template: "stage" "left" "right" "prize" 1fr "bar" / 100%; }
   .is-reply { grid-template: "reply" "stage" "left" "right" "prize" 1fr "bar" / 100%; }
   .stage { grid-template: 204px / 96px minmax(0, 1fr); gap: 12px; }
   .tag, .letter { font-size: 0.875rem; line-height: 1.3; }
   .tag h2 { margin-bottom: 4px; font-size: 1.05rem; }
-  .bar { grid-template-columns: auto 1fr; gap: 6px; padding: 6px; font-size: 0.8rem; }
-  .bar p { grid-area: 1 / 1 / auto / -1; text-align: center; }
+  .bar { gap: 6px; padding: 6px; font-size: 0.8rem; }
   .tools > * { gap: 4px; padding-inline: 8px; font-size: 0.85rem; }
 }
 
