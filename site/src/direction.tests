@@ -3,7 +3,7 @@ import test_tabs { BrowserTab, css }
 import ./letter { Letter }
 import ./link { pack }
 import ./pictures { pair_of, twelve_squares }
-import ./playing { open_with_save }
+import ./playing { go_to, open_with_save }
 import ./progress { Progress }
 
 with test_tabs
@@ -23,4 +23,37 @@ test "an Arabic letter with some French in it runs from the right, and nothing e
   message = "نلتقي في café Roma الساعة الرابعة!"
   tab = open_reply(Letter { from: "Ada", message })
   expect tab.texts(css(":dir(rtl)")) == [message]
+}
+
+// A row's line is cut from the far end of these, where the words run the other way.
+test "wherever a letter or a name shows, it runs the way that its own first word does" {
+  set_time_limit(3m)
+  (message, is_from_the_right) = each(
+    ("4:00 🎁 שלום,\nI will see you at the little café!", true),
+    ("(١٢) Hello, نلتقي غدا في الساعة الرابعة في café!", false),
+  )
+
+  name = "علي (Ali)"
+  tab = open_reply(Letter { from: name, message })
+  from_the_right = css(":dir(rtl):not(mark)")
+  expect tab.texts(from_the_right).join(" | ")
+    == if is_from_the_right {
+      "{name} | {message.replace("\n", " ")} | {name}"
+    } else {
+      "{name} | {name}"
+    }
+
+  tab.click("Clear")
+  tab.click("See how")
+  expect tab.texts(css("dialog :dir(rtl)")) == [name]
+  tab.press("escape")
+  expect tab.texts(from_the_right) == [name, name]
+  tab.click("Write back")
+  expect tab.texts(from_the_right) == [name]
+
+  go_to(tab, "friends")
+  tab.type("Find a chest", "café")
+  expect tab.texts(from_the_right)
+    == tab.texts(css(if is_from_the_right { ".sender, .excerpt" } else { ".sender" }))
+  expect tab.count(css(".excerpt")) == 1
 }
