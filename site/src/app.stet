@@ -89,7 +89,7 @@ view WriteBack(chest: Chest) {
     <Workshop key={chest.id} answered={copy chest}/>
   } else {
     <Notice title="There's no match to send back yet">
-      <a href="#{chest.id}">"Open the chest from {chest.letter.sender()}"</a>
+      <a href="#{chest.id}">"Open the chest from "<bdi>{chest.letter.sender()}</bdi></a>
       ", and then you can write back."
     </Notice>
   }

@@ -105,7 +105,7 @@ view Row(chest: Chest, showing: Showing, on.remove) {
 
   <li hidden={showing == :hidden}>
     <a href="#{chest.id}">
-      <b class="sender">{chest.letter.subject()}</b>
+      <b class="sender"><bdi>{chest.letter.subject()}</bdi></b>
       <span class="locks"><TwoTiles pair={chest.pair}/></span>
       <span class="best">
         if @best is some(boards) {
@@ -115,7 +115,9 @@ view Row(chest: Chest, showing: Showing, on.remove) {
         }
       </span>
       if showing is :quoting(excerpt) {
-        <span class="excerpt">{excerpt.before}<mark>{excerpt.marked}</mark>{excerpt.after}</span>
+        <span class="excerpt" dir={chest.letter.direction().name}>
+          {excerpt.before}<mark>{excerpt.marked}</mark>{excerpt.after}
+        </span>
       }
     </a>
     <button aria-label="Remove the chest from {chest.letter.sender()}" on.click={on.remove()}>

@@ -1,4 +1,5 @@
 // The message inside a chest.
+import unicode
 
 // These count Unicode code points, and keep a letter small enough for its card.
 pub const max_name = 24
@@ -13,6 +14,31 @@ pub fn Letter.sender(self) -> Str {
 // The sender, at the start of a line.
 pub fn Letter.subject(self) -> Str {
   if @from.is_blank() { "A friend" } else { @from }
+}
+
+pub type Direction = ltr | rtl
+
+// The browser's dir="auto" won't do, since a piece that's quoted has to run as the whole does.
+pub fn Letter.direction(self) -> Direction {
+  for code in @message.chars {
+    if direction_of(code) is some(direction) { return direction }
+  }
+
+  :ltr
+}
+
+fn direction_of(code: Char) -> Direction? {
+  match code {
+    // These are the invisible marks by which a writer chooses.
+    '\u{200e}' => Direction.ltr
+    '\u{200f}' | '\u{61c}' => Direction.rtl
+    _ if not unicode.is_letter(code) => none
+
+    // Unicode keeps these blocks for the scripts that run from the right.
+    '\u{590}'..='\u{8ff}' | '\u{fb1d}'..='\u{fdff}' | '\u{fe70}'..='\u{feff}' => Direction.rtl
+    '\u{10800}'..='\u{10fff}' | '\u{1e800}'..='\u{1efff}' => Direction.rtl
+    else => Direction.ltr
+  }
 }
 
 // How many characters it has too many.

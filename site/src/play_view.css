@@ -126,7 +126,7 @@
 
   .stage { grid-template: 184px / 190px minmax(0, 400px); gap: 16px; justify-content: center; }
   .drawing { order: -1; align-self: center; }
-  .tag, .letter { align-self: center; text-align: left; }
+  .tag, .letter { align-self: center; text-align: start; }
   .prize { width: min(100%, 440px); margin-inline: auto; }
 }
 

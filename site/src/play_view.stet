@@ -110,13 +110,13 @@ view Stage(game: Game, offer: Offer, letter: Letter) {
   <section class="stage" id="stage" aria-label="The toy chest">
     if game.is_open() {
       <blockquote class="letter" tabindex="0">
-        <p>{letter.message}</p>
-        <footer>"from {letter.sender()}"</footer>
+        <p dir={letter.direction().name}>{letter.message}</p>
+        <footer>"from "<bdi>{letter.sender()}</bdi></footer>
         <div class="more" aria-hidden="true"></div>
       </blockquote>
     } else {
       <div class="tag">
-        <h2>"A message from {letter.sender()} is locked inside"</h2>
+        <h2>"A message from "<bdi>{letter.sender()}</bdi>" is locked inside"</h2>
         <p>
           "Each lock takes only its own tile. Cover "
           <b>"exactly the same squares"</b>

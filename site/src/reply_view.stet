@@ -16,7 +16,7 @@ pub view FriendsResult(carried: Carried, letter: Letter, is_unlocked: Bool) {
   task find_ribbon { await locksmith.examine(carried.boards.pair()) }
 
   <section class="reply" aria-label={@title}>
-    <p>"{letter.subject()} opened your chest with {squares(carried.boards.area())}"</p>
+    <p><bdi>{letter.subject()}</bdi>" opened your chest with {squares(carried.boards.area())}"</p>
     <div class="details">
       <TwoTiles pair={carried.boards.pair()}/>
       <EarnedRibbon boards={carried.boards}/>
@@ -27,7 +27,7 @@ pub view FriendsResult(carried: Carried, letter: Letter, is_unlocked: Bool) {
   </section>
   if is_unlocked and @is_looking {
     <dialog.Dialog aria-label={@title} on.close={@is_looking = false}>
-      <h2>{@title}</h2>
+      <h2>"How "<bdi>{letter.sender()}</bdi>" opened your chest"</h2>
       <MatchPicture boards={carried.boards}/>
       <footer><button on.click={@is_looking = false}>"Close"</button></footer>
     </dialog.Dialog>

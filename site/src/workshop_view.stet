@@ -34,7 +34,7 @@ pub view Workshop(answered: Chest?) {
   <main class="workshop">
     <hgroup>
       if answered is some(chest) and saves.best(chest) is some(best) {
-        <h2>"Write back to {chest.letter.sender()}"</h2>
+        <h2>"Write back to "<bdi>{chest.letter.sender()}</bdi></h2>
         <p>
           "Your reply also carries your best match on their chest, as it stands when you copy the link: "
           <b>{squares(best.area())}</b> "."
