@@ -1,9 +1,13 @@
 // A second press in one spot mustn't land on something that the first has put there.
-import test_tabs { BoundingBox, BrowserTab, css, wait }
+import json
+import test_tabs { BoundingBox, BrowserTab, css, open_blank_tab, wait }
 import ./letter { Letter }
 import ./link { pack }
-import ./pictures { pair_of, twelve_squares }
-import ./playing { adas_link, is_chest_open, keys, open_first_chest, open_page }
+import ./pictures { pair_of, sticks_and_corners, twelve_squares }
+import ./playing {
+  adas_link, click_cell, go_to, is_chest_open, keys, open_first_chest, open_page, reload,
+}
+import ./progress { Progress }
 
 with test_tabs
 
@@ -78,4 +82,74 @@ test "in any chest and any window, Undo, Redo and Clear stay put as a match come
     tab.press("ctrl+shift+z")
     expect (width, places(tab)) == (width, when_open) and is_chest_open(tab)
   }
+}
+
+// Four friends' chests have been left open.
+fn open_list(is_phone: Bool) -> BrowserTab {
+  tiles = sticks_and_corners("aaa/bbb", "aab/abb").layout()
+  ids = ["Ada", "Bo", "Cy", "Di"].map(from => pack(pair_of(:stick, :corner), Letter {
+    from,
+    message: "Tea at four?",
+  }))
+
+  tab = open_blank_tab()
+  tab.set_reduced_motion(true)
+  tab.store(
+    :local,
+    "progress",
+    json.encode(Map.of(ids, id => (id, Progress { latest: tiles, best: tiles }))),
+  )
+  go_to(tab, "friends")
+  if is_phone { tab.resize(390, 844) } else { tab.resize(1400, 900) }
+  tab
+}
+
+// Presses near the start of a place in the window, whatever is there now.
+fn press_at(tab: BrowserTab, place: BoundingBox, is_finger: Bool) {
+  top = css(if tab.count(css("dialog")) > 0 { "dialog" } else { "html" })
+  page = tab.bounding_box(top)
+  (x, y) = (place.x + 15.0 - page.x, place.y + place.height / 2.0 - page.y)
+  if is_finger {
+    tab.finger_down(top, x, y)
+    tab.finger_up()
+  } else {
+    tab.point_at(top, x, y)
+    tab.pointer_down()
+    tab.pointer_up()
+  }
+}
+
+// A finger never lands twice on quite the same point.
+fn double_press(tab: BrowserTab, target: Str, gap: Duration, is_finger: Bool) {
+  tab.hover(target)
+  place = tab.bounding_box(target)
+  press_at(tab, place, is_finger)
+  wait(gap)
+  press_at(tab, BoundingBox { ..place, x: place.x + if is_finger { 20.0 } else { 2.0 } }, is_finger)
+  wait(1s)
+}
+
+fn is_as_it_was_left(tab: BrowserTab) -> Bool {
+  tallies(tab) == ["2 tiles", "2 tiles"] and is_chest_open(tab) and tab.is_disabled("Undo")
+}
+
+test "a double click or tap on a row shows its chest as it was left, and later presses count" {
+  set_time_limit(5m)
+  is_phone = each(false, true)
+  tab = open_list(is_phone)
+  for name in ["Ada", "Bo", "Cy", "Di"] {
+    go_to(tab, "friends")
+    double_press(tab, css(".sender", text: name), 150ms, is_phone)
+    expect is_as_it_was_left(tab) and tab.is_visible("from {name}")
+  }
+
+  for row in [3, 5] {
+    click_cell(tab, :left, 4, row)
+    wait(150ms)
+  }
+
+  expect tallies(tab) == ["4 tiles", "2 tiles"]
+  go_to(tab, adas_link())
+  reload(tab)
+  expect is_as_it_was_left(tab)
 }
