@@ -1,6 +1,6 @@
 // A second press in one spot mustn't land on something that the first has put there.
 import json
-import test_tabs { BoundingBox, BrowserTab, css, open_blank_tab, wait }
+import test_tabs { BoundingBox, BrowserTab, css, open_blank_tab, role, wait }
 import ./letter { Letter }
 import ./link { pack }
 import ./pictures { pair_of, sticks_and_corners, twelve_squares }
@@ -152,4 +152,45 @@ test "a double click or tap on a row shows its chest as it was left, and later p
   go_to(tab, adas_link())
   reload(tab)
   expect is_as_it_was_left(tab)
+}
+
+test "whatever leads to a chest, pressing it twice does just what pressing it once does" {
+  set_time_limit(5m)
+  (is_phone, gap) = each((false, 20ms), (false, 800ms), (true, 150ms))
+  tab = open_list(is_phone)
+  for (opener, closer) in [
+    ("From friends", css(".sender", text: "Cy")),
+    ("How to play", role(:button, "Got it")),
+    ("Peek", role(:button, "Close")),
+  ] {
+    tab.click(opener)
+    double_press(tab, closer, gap, is_phone)
+    expect (opener, is_as_it_was_left(tab)) == (opener, true)
+  }
+
+  go_to(tab, "1")
+  open_first_chest(tab)
+  double_press(tab, "Next chest", gap, is_phone)
+  expect tab.address() == "/#2" and tallies(tab) == ["0 tiles", "0 tiles"]
+
+  go_to(tab, "workshop")
+  tab.type("Your message", "Hi")
+  double_press(tab, "Try it first", gap, is_phone)
+  expect tab.address().starts_with("/#try-") and tallies(tab) == ["0 tiles", "0 tiles"]
+}
+
+test "after a row, a press elsewhere counts at once, and quick ones in its spot a second later" {
+  set_time_limit(5m)
+  is_phone = each(false, true)
+  tab = open_list(is_phone)
+  place = tab.bounding_box(css(".sender", text: "Ada"))
+  press_at(tab, place, is_phone)
+  click_cell(tab, :left, 8, 0)
+  expect tallies(tab) == ["3 tiles", "2 tiles"]
+  wait(1s)
+  for count in [4, 3, 4] {
+    press_at(tab, place, is_phone)
+    expect tallies(tab) == ["{count} tiles", "2 tiles"]
+    wait(150ms)
+  }
 }
