@@ -2,6 +2,7 @@ import icons { Icon }
 import router
 import site
 import ./chest { Chest, shelf }
+import ./double_press { DoublePressGuard }
 import ./friends_view { Friends }
 import ./help_view { Help }
 import ./locksmith
@@ -28,6 +29,10 @@ with locksmith.Effort = locksmith.UsualEffort {}
 live route = route_for(router.fragment())
 
 view Page() {
+  <DoublePressGuard is_chest_showing={@route is :play(_) | :trial(_)}><Screen/></DoublePressGuard>
+}
+
+view Screen() {
   <div class="page">
     <header>
       <h1>

@@ -1,6 +1,7 @@
 // One board: what it shows, and how the pointer and the keys reach the game.
 import ./boards { Side }
 import ./cell { Cell, origin }
+import ./double_press { is_second_half }
 import ./game { Game, Spot }
 import ./paths { body_path, border_path, unit }
 import ./tile_view { Brick }
@@ -27,7 +28,7 @@ pub view Board(edit game: Game, side: Side) {
   }
 
   fn press(event: PointerEvent) {
-    if event.button != 0 or event.ctrl or @game.is_pressed() { return }
+    if event.button != 0 or event.ctrl or @game.is_pressed() or is_second_half(event) { return }
     @pointer = event.id
     follow(event)
     @game.press()
