@@ -82,3 +82,12 @@ test "at any length, a link has the whole letter, or there's none and the page s
     }
   }
 }
+
+test "the warning stays in sight, however long the message is" {
+  set_time_limit(2m)
+  tab = open_workshop(false)
+  tab.resize(1400, 900)
+  tab.paste("Your message", "word ".repeat(2000))
+  expect warnings(tab) == ["9,799 characters too many", ""]
+  expect tab.bounding_box(css("#message-excess")).y - tab.bounding_box(css("h1")).y < 800.0
+}

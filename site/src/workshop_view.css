@@ -21,7 +21,9 @@ h2 { margin: 0; font-size: 1.3rem; overflow-wrap: anywhere; }
   text-align: center;
 }
 
-textarea { min-height: 84px; }
+
+/* It grows with its text, which mustn't push the warning out of sight. */
+textarea { min-height: 84px; max-height: 240px; }
 .excess { margin: 0; font-size: 0.875rem; font-weight: 600; }
 .sharing { display: flex; flex-wrap: wrap; gap: 8px; }
 .sharing > * { flex: 1; }
