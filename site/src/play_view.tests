@@ -76,3 +76,13 @@ test "lifting a spare tile opens the chest only once it's dropped off the board"
   tab.pointer_up()
   expect is_chest_open(tab)
 }
+
+test "on a phone, the notice of a failed save doesn't cover the bar" {
+  set_time_limit(2m)
+  tab = open_page("/")
+  tab.resize(390, 844)
+  tab.set_storage_full(true)
+  keys(tab, :left, "enter")
+  notice = tab.bounding_box("Dismiss")
+  expect notice.y >= 0.0 and not notice.overlaps(tab.bounding_box(css(".bar")))
+}
