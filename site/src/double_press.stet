@@ -9,20 +9,20 @@ const longest_gap_ms = 900.0
 const mouse_reach = 10.0
 const finger_reach = 48.0
 
-data Press { control: Element, place: MouseEvent, time_ms: F64 }
+data Press { target: Element, place: MouseEvent, time_ms: F64 }
 
-// The latest press that counted, if it was on a control.
+// The latest press that counted, if it was on something that can lead to a chest.
 var last: Press? = none
 
 // Whether the latest press was a second half, so that its click has to be dropped too.
 var is_dropping = false
 
-// A link leads to a chest, and so does a button that goes and uncovers one, as a dialog's does.
+// A link leads to a chest, and so does closing a dialog or a warning, whose place it takes.
 pub fn is_second_half(press: PointerEvent) -> Bool {
   first = @last else return false
   reach = if press.touch or press.pen { finger_reach } else { mouse_reach }
   press.time_stamp - first.time_ms < longest_gap_ms
-    and (first.control.matches("a") or not first.control.is_connected)
+    and (first.target.matches("a") or not first.target.is_connected)
     and (press.client_x - first.place.client_x).abs() <= reach
     and (press.client_y - first.place.client_y).abs() <= reach
 }
@@ -39,13 +39,13 @@ pub view DoublePressGuard(is_chest_showing: Bool, children: view()) {
 
 fn hear_press(press: PointerEvent, is_chest_showing: Bool) {
   @is_dropping = is_chest_showing and is_second_half(press)
-  if @is_dropping { press.prevent_default() } else { @last = press_on_a_control(press) }
+  if @is_dropping { press.prevent_default() } else { @last = as_first_half(press) }
 }
 
-fn press_on_a_control(press: PointerEvent) -> Press? {
+fn as_first_half(press: PointerEvent) -> Press? {
   place = try browser.event_of(press.handle)?.as<MouseEvent>()
-  control = try place.target?.as<Element>()?.closest("a, button, dialog")
-  Press { control, place, time_ms: press.time_stamp }
+  target = try place.target?.as<Element>()?.closest("a, dialog, .alert")
+  Press { target, place, time_ms: press.time_stamp }
 }
 
 fn drop_if_second(click: browser.PointerEvent) {
