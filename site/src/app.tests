@@ -1,10 +1,10 @@
-import json
-import test_tabs { BrowserTab, becomes_true, css, open_blank_tab, wait }
+import test_tabs { BrowserTab, becomes_true, css, wait }
 import ./letter { Letter }
 import ./link { pack }
 import ./pictures { pair_of, twelve_squares }
-import ./playing { go_to, link_to, open_first_chest, open_page, open_with_save, unsettled }
+import ./playing { go_to, open_first_chest, open_page, open_with_save }
 import ./progress { Progress }
+import ./samples { link_to, save_of, unsettled }
 
 with test_tabs
 
@@ -27,19 +27,16 @@ fn wide_reply(number: Int) -> Text {
   pack(pair_of(:stick, :corner), letter, best: twelve_squares())
 }
 
-fn open_with_replies(count: Int) -> BrowserTab {
+// Each has been won with silver.
+fn wide_replies(count: Int) -> Text {
   won = Progress { best: twelve_squares().layout() }
-  save = Map.of(List.filled_by(count, number => wide_reply(number)), id => (id, won))
-  tab = open_blank_tab()
-  tab.set_reduced_motion(true)
-  tab.store(:local, "progress", json.encode(save))
-  go_to(tab, "friends")
-  tab
+  save_of(List.filled_by(count, number => (wide_reply(number), won)))
 }
 
 test "the list, a reply and writing back fit a phone and a tablet" {
   set_time_limit(2m)
-  tab = open_with_replies(2)
+  tab = open_with_save("friends", wide_replies(2))
+  tab.set_reduced_motion(true)
   for fragment in ["friends", wide_reply(0), "write-back-{wide_reply(0)}"] {
     go_to(tab, fragment)
     for width in [340, 390, 660, 1080] {
@@ -51,7 +48,8 @@ test "the list, a reply and writing back fit a phone and a tablet" {
 
 test "on a phone, the last of two hundred rows shows its chest from the top, as does Write back" {
   set_time_limit(3m)
-  tab = open_with_replies(200)
+  tab = open_with_save("friends", wide_replies(200))
+  tab.set_reduced_motion(true)
   tab.resize(390, 800)
   expect tab.count(css("main li .ribbon-silver")) == 200
   tab.click(css("main li:last-child a"))
@@ -63,7 +61,8 @@ test "on a phone, the last of two hundred rows shows its chest from the top, as 
 
 test "on a phone, typing picks from two hundred rows, which fit, and moves nothing above them" {
   set_time_limit(3m)
-  tab = open_with_replies(200)
+  tab = open_with_save("friends", wide_replies(200))
+  tab.set_reduced_motion(true)
   tab.resize(340, 800)
   top = tab.bounding_box(css("main ul")).y
   tab.tap("Find a chest")
@@ -81,10 +80,8 @@ test "on a phone, typing picks from two hundred rows, which fit, and moves nothi
 test "on a phone, a line with no spaces stays inside its row" {
   set_time_limit(2m)
   letter = Letter { from: "Ada", message: "W".repeat(200) }
-  tab = open_with_save(pack(pair_of(:stick, :corner), letter), Progress {
-    best: twelve_squares().layout(),
-  })
-
+  link = pack(pair_of(:stick, :corner), letter)
+  tab = open_with_save(link, save_of([(link, Progress { best: twelve_squares().layout() })]))
   go_to(tab, "friends")
   tab.resize(340, 800)
   tab.type("Find a chest", "w".repeat(200))
@@ -95,7 +92,8 @@ test "on a phone, a line with no spaces stays inside its row" {
 
 test "on a phone, the boards stay put when a reply opens" {
   set_time_limit(2m)
-  tab = open_with_replies(0)
+  tab = open_with_save("friends", wide_replies(0))
+  tab.set_reduced_motion(true)
   tab.resize(390, 800)
   go_to(tab, wide_reply(0))
   before = depth_of_the_boards(tab)
@@ -173,7 +171,8 @@ test "random clicks and keys break nothing" {
 
 test "random clicks and keys break nothing among friends' chests" {
   set_time_limit(2m)
-  tab = open_with_replies(3)
+  tab = open_with_save("friends", wide_replies(3))
+  tab.set_reduced_motion(true)
   go_to(tab, each("friends", wide_reply(0)))
   tab.run_random_steps(60)
 }

@@ -1,36 +1,22 @@
 // Tabs that act so close together that none has heard what the others stored.
-import json
 import random
-import test_tabs { BrowserTab, css, open_blank_tab, wait }
-import ./letter { Letter }
-import ./link { pack }
+import test_tabs { BrowserTab, css, wait }
 import ./listing { opening, removal }
-import ./pictures { pair_of, sticks_and_corners }
-import ./playing { go_to, is_warned, open_first_chest, open_page }
+import ./pictures { sticks_and_corners }
+import ./playing { go_to, is_warned, open_first_chest, open_page, open_with_save }
 import ./progress { Progress }
+import ./samples { left_open, link_from, save_of }
 
 with test_tabs
 
-fn link_from(name: Str) -> Text {
-  pack(pair_of(:stick, :corner), Letter { from: name, message: "Tea at four?" })
-}
-
 // Chest 1 has gold, Ada's has one Stick, and Bo's row has been removed.
-fn earlier_save() -> Text {
-  (gold, stick) = (sticks_and_corners("aaa/bbb", "aab/abb"), sticks_and_corners("aaa", ""))
-  time = Moment.from_seconds(1_790_000_000)
-  var save = Map<Text, Progress>()
-  save["1"] = Progress { latest: gold.layout(), best: gold.layout() }
-  save[link_from("Ada")] = Progress { latest: stick.layout(), listing: opening(time) }
-  save[link_from("Bo")] = Progress { listing: removal(time) }
-  json.encode(save)
-}
-
-fn open_list(browser: Str) -> BrowserTab {
-  tab = open_blank_tab(browser: browser)
-  tab.store(:local, "progress", earlier_save())
-  go_to(tab, "friends")
-  tab
+fn three_chests() -> Text {
+  (stick, time) = (sticks_and_corners("aaa", ""), Moment.from_seconds(1_790_000_000))
+  save_of([
+    ("1", left_open(sticks_and_corners("aaa/bbb", "aab/abb"))),
+    (link_from("Ada"), Progress { latest: stick.layout(), listing: opening(time) }),
+    (link_from("Bo"), Progress { listing: removal(time) }),
+  ])
 }
 
 type Deed = open(Text) | remove(Text) | win(Text)
@@ -38,8 +24,9 @@ type Deed = open(Text) | remove(Text) | win(Text)
 // Each tab acts on a copy of the save. What they wrote then reaches one browser in the given order,
 // where the last write to a key stands. This gives a tab that was showing the list there.
 fn do_at_once(deeds: [Deed]) -> BrowserTab {
-  watcher = open_list("tab")
-  tabs = List.filled_by(deeds.size, i => open_list("copy {i}"))
+  watcher = open_with_save("friends", three_chests())
+  tabs =
+    List.filled_by(deeds.size, i => open_with_save("friends", three_chests(), browser: "copy {i}"))
   for i, deed in deeds {
     if deed is :open(name) | :win(name) { tabs[i].visit("/#{link_from(name)}") }
     if deed is :win(_) { open_first_chest(tabs[i]) }
@@ -50,7 +37,7 @@ fn do_at_once(deeds: [Deed]) -> BrowserTab {
   for tab in tabs {
     for key in tab.stored_keys(:local) {
       text = tab.stored(:local, key)
-      if text != earlier_save() { watcher.store(:local, key, text) }
+      if text != three_chests() { watcher.store(:local, key, text) }
     }
 
     tab.close()

@@ -1,10 +1,11 @@
 // What the page does with a save that it can't wholly read.
 import json
-import test_tabs { BrowserTab, css, open_blank_tab, wait }
+import test_tabs { BrowserTab, css, wait }
 import ./chest { shelf }
-import ./offer { find_offer }
-import ./playing { is_chest_open, is_warned, keys, open_first_chest, open_page, reload }
-import ./progress { Progress }
+import ./playing {
+  is_chest_open, is_warned, keys, open_first_chest, open_page, open_with_save, reload,
+}
+import ./samples { solved }
 
 with test_tabs
 
@@ -35,20 +36,6 @@ test "one damaged entry resets only its own chest, and the page says so once" {
   expect tab.stored(:local, "progress.unread") == damaged
 }
 
-// The entry of a chest that's open with gold.
-fn solved(number: Int) -> Text {
-  layout = (find_offer(shelf[number - 1].pair) else panic("it's on the shelf")).best.layout()
-  json.encode(Progress { latest: layout, best: layout })
-}
-
-fn open_with_text(text: Str) -> BrowserTab {
-  tab = open_blank_tab()
-  tab.store(:local, "progress", text)
-  tab.visit("/#4")
-  wait(1s)
-  tab
-}
-
 // Some of these are still JSON, and some still decode.
 fn damaged_forms(entry: Str) -> List<Text> {
   [
@@ -68,12 +55,13 @@ test "whichever entry is damaged, and however, the others are kept and the page 
   set_time_limit(2m)
   form = each(0..9)
   victim = form % 3 + 1
-  entries = [1, 2, 3].map(
-    number => "\"{number}\":{if number == victim { damaged_forms(solved(number))[form] } else { solved(number) }}"
-  )
+  entries = [1, 2, 3].map(number => {
+    entry = json.encode(solved(shelf[number - 1]))
+    "\"{number}\":{if number == victim { damaged_forms(entry)[form] } else { entry }}"
+  })
 
   text = "\{{entries.join(",")}}"
-  tab = open_with_text(text)
+  tab = open_with_save("4", text)
   keys(tab, :left, "enter")
   reload(tab)
   expect is_warned(tab) and tab.count(css(".placed")) == 1
@@ -87,7 +75,7 @@ test "whichever entry is damaged, and however, the others are kept and the page 
 
 test "the warning lasts until it's dismissed, and comes back only for new damage" {
   set_time_limit(2m)
-  tab = open_with_text(each("", "7", `{"2":7}`))
+  tab = open_with_save("4", each("", "7", `{"2":7}`))
   moves_first = each(true, false)
   if moves_first { keys(tab, :left, "enter") }
   reload(tab)
@@ -107,7 +95,7 @@ test "damage that a tab hasn't heard of is set aside too, even after a failed sa
   tab.set_storage_full(each(true, false))
   keys(tab, :left, "enter")
   tab.set_storage_full(false)
-  text = `{"2":7,"3":` + solved(3) + "}"
+  text = `{"2":7,"3":` + json.encode(solved(shelf[2])) + "}"
   tab.store(:local, "progress", text, is_heard: false)
   keys(tab, :right, "enter")
   expect is_warned(tab) and tab.stored(:local, "progress.unread") == text
@@ -117,7 +105,7 @@ test "damage that a tab hasn't heard of is set aside too, even after a failed sa
 
 test "a warning that's dismissed while storage is full stays dismissed, and nothing is lost" {
   set_time_limit(2m)
-  tab = open_with_text(`{"2":7}`)
+  tab = open_with_save("4", `{"2":7}`)
   tab.set_storage_full(true)
   tab.click("Dismiss")
   keys(tab, :left, "enter")
@@ -130,7 +118,7 @@ test "a warning that's dismissed while storage is full stays dismissed, and noth
 
 test "every tab shows the warning, until one dismisses it" {
   set_time_limit(2m)
-  (first, second) = (open_with_text(`{"2":7}`), open_page("/"))
+  (first, second) = (open_with_save("4", `{"2":7}`), open_page("/"))
   if each(true, false) { keys(first, :left, "enter") }
   wait(1s)
   expect is_warned(first) and is_warned(second)
@@ -144,14 +132,15 @@ test "a save from before moves were timed opens, with no warning" {
     `[[{"y":4,"x":3},{"y":4,"x":4},{"y":4,"x":5}],[{"y":5,"x":3},{"y":5,"x":4},{"y":5,"x":5}]]`
   corners =
     `[[{"y":4,"x":3},{"y":4,"x":4},{"y":5,"x":3}],[{"y":4,"x":5},{"y":5,"x":4},{"y":5,"x":5}]]`
-  tab = open_with_text(
+  tab = open_with_save(
+    "4",
     `{"1":{"latest":{"left":`
       + sticks
       + `,"right":[]},"best":{"left":`
       + sticks
       + `,"right":`
       + corners
-      + "}}}"
+      + "}}}",
   )
 
   tab.visit("/#1")

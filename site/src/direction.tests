@@ -4,14 +4,13 @@ import ./letter { Letter }
 import ./link { pack }
 import ./pictures { pair_of, twelve_squares }
 import ./playing { go_to, open_with_save }
-import ./progress { Progress }
+import ./samples { left_open, save_of }
 
 with test_tabs
 
 fn open_reply(letter: Letter) -> BrowserTab {
-  tiles = twelve_squares().layout()
   id = pack(pair_of(:stick, :corner), letter, best: twelve_squares())
-  tab = open_with_save(id, Progress { latest: tiles, best: tiles })
+  tab = open_with_save(id, save_of([(id, left_open(twelve_squares()))]))
 
   // This also moves the test to Chromium, since the simulated browser gives a <bdi> no direction.
   expect not tab.overflows_horizontally(css(".letter p"))

@@ -1,11 +1,11 @@
-import json
-import test_tabs { BrowserTab, css, open_blank_tab, wait }
-import ./boards { Layout, Pair }
+import test_tabs { BrowserTab, css, wait }
+import ./boards { Boards }
 import ./letter { Letter }
 import ./link { pack }
-import ./pictures { pair_of, sticks_and_corners, tiles_of, twelve_squares }
-import ./playing { go_to, is_chest_open, keys, open_first_chest, open_page, reload }
+import ./pictures { boards_of, pair_of, sticks_and_corners, twelve_squares }
+import ./playing { is_chest_open, keys, open_first_chest, open_page, open_with_save, reload }
 import ./progress { Progress }
+import ./samples { left_open, save_of }
 
 with test_tabs
 
@@ -18,44 +18,30 @@ const row_3 = "A friend | Domino and Tee | 8 squares Gold ribbon"
 // Its match is larger than the first row's, so that a test can tell the two apart.
 const row_4 = "Ada | Stick and Corner | 12 squares Silver ribbon"
 
-fn left_open(pair: Pair, from: Str, message: Str, tiles: Layout) -> (Text, Progress) {
-  (pack(pair, Letter { from, message }), Progress { latest: tiles, best: tiles })
+fn entry(from: Str, message: Str, boards: Boards) -> (Text, Progress) {
+  (pack(boards.pair(), Letter { from, message }), left_open(boards))
 }
 
-fn layout(left: Str, right: Str) -> Layout {
-  Layout { left: tiles_of(left), right: tiles_of(right) }
-}
-
-// The ticket's four chests, newest first.
+// The ticket's four chests, oldest first, so the list has them the other way up.
 fn bos_chests() -> List<(Text, Progress)> {
   [
-    left_open(
-      pair_of(:stick, :corner),
-      "Ada",
-      "Meet me in the café on Mill Lane at four. Don't forget your book!",
-      sticks_and_corners("aaa/bbb", "aab/abb").layout(),
-    ),
-    left_open(
-      pair_of(:block, :boot),
-      "Cy",
-      "Chess?\nOr tea, or more tea?",
-      layout("aabb/aabb", "aaab/abbb"),
-    ),
-    left_open(
-      pair_of(:domino, :tee),
+    entry("Ada", "Tea at four?", twelve_squares()),
+    entry(
       "",
       "Guess who <b>(1+1)</b>",
-      layout("a../abb/ccd/..d", "a../aab/abb/..b"),
+      boards_of(pair_of(:domino, :tee), "a../abb/ccd/..d", "a../aab/abb/..b"),
     ),
-    left_open(pair_of(:stick, :corner), "Ada", "Tea at four?", twelve_squares().layout()),
+    entry(
+      "Cy",
+      "Chess?\nOr tea, or more tea?",
+      boards_of(pair_of(:block, :boot), "aabb/aabb", "aaab/abbb"),
+    ),
+    entry(
+      "Ada",
+      "Meet me in the café on Mill Lane at four. Don't forget your book!",
+      sticks_and_corners("aaa/bbb", "aab/abb"),
+    ),
   ]
-}
-
-fn open_list(chests: [(Text, Progress)]) -> BrowserTab {
-  tab = open_blank_tab()
-  tab.store(:local, "progress", json.encode(Map.of(chests.reversed(), chest => chest)))
-  go_to(tab, "friends")
-  tab
 }
 
 // The rows that show, and then the count. Square brackets stand for the mark.
@@ -83,7 +69,7 @@ fn find(tab: BrowserTab, text: Str) -> List<Text> {
 
 test "a blank field leaves the list as it is, and a name finds its rows" {
   set_time_limit(2m)
-  tab = open_list(bos_chests())
+  tab = open_with_save("friends", save_of(bos_chests()))
   expect shown(tab) == [row_1, row_2, row_3, row_4]
   expect find(tab, "ada") == [row_1, row_4, "2 of 4 chests"]
   expect find(tab, "   ") == [row_1, row_2, row_3, row_4]
@@ -93,7 +79,7 @@ test "a blank field leaves the list as it is, and a name finds its rows" {
 
 test "a row whose letter has the text quotes the first place" {
   set_time_limit(2m)
-  tab = open_list(bos_chests())
+  tab = open_with_save("friends", save_of(bos_chests()))
   expect find(tab, " TEA ")
     == ["{row_2} | Chess? Or [tea], or more tea?", "{row_4} | [Tea] at four?", "2 of 4 chests"]
   expect find(tab, "chess? or") == ["{row_2} | [Chess? Or] tea, or more tea?", "1 of 4 chests"]
@@ -108,7 +94,7 @@ test "a row whose letter has the text quotes the first place" {
 
 test "accents matter, and the text has to lie within one name or the letter" {
   set_time_limit(2m)
-  tab = open_list(bos_chests())
+  tab = open_with_save("friends", save_of(bos_chests()))
   expect find(tab, "CAFÉ")
     == ["{row_1} | Meet me in the [café] on Mill Lane at fou…", "1 of 4 chests"]
   for text in ["cafe", "ada stick", "stick and", "gold", "squares"] {
@@ -119,7 +105,7 @@ test "accents matter, and the text has to lie within one name or the letter" {
 
 test "the text and the letter are both taken literally" {
   set_time_limit(2m)
-  tab = open_list(bos_chests())
+  tab = open_with_save("friends", save_of(bos_chests()))
   expect find(tab, "(1+1)") == ["{row_3} | Guess who <b>[(1+1)]</b>", "1 of 4 chests"]
   expect find(tab, ".")
     == ["{row_1} | …on Mill Lane at four[.] Don't forget your b…", "1 of 4 chests"]
@@ -127,7 +113,7 @@ test "the text and the letter are both taken literally" {
 
 test "a row that's found can be removed or pressed, and Escape or leaving empties the field" {
   set_time_limit(2m)
-  tab = open_list(bos_chests())
+  tab = open_with_save("friends", save_of(bos_chests()))
   tab.type(field, "four")
   tab.click(css("main li:nth-child(4) button"))
   expect shown(tab)
@@ -149,7 +135,7 @@ fn everything_stored(tab: BrowserTab) -> List<(Text, Text?)> {
 
 test "finding saves nothing, and what's found follows another tab" {
   set_time_limit(2m)
-  (first, second) = (open_list(bos_chests()), open_page("/#friends"))
+  (first, second) = (open_with_save("friends", save_of(bos_chests())), open_page("/#friends"))
   before = everything_stored(first)
   first.type(field, "ada")
   wait(1m)
@@ -185,27 +171,27 @@ test "a letter is looked in only once it has been unlocked, and then even if its
 test "unlocking one chest doesn't unlock another with the same sender and tiles" {
   set_time_limit(2m)
   var chests = bos_chests()
-  chests[3].1 = Progress {}
-  tab = open_list(chests)
+  chests[0].1 = Progress {}
+  tab = open_with_save("friends", save_of(chests))
   expect find(tab, "at four")
     == ["{row_1} | …e café on Mill Lane [at four]. Don't forget your …", "1 of 4 chests"]
 }
 
 test "the field goes with the last row, and comes back empty" {
   set_time_limit(2m)
-  tab = open_list(bos_chests()[..1])
+  tab = open_with_save("friends", save_of(bos_chests()[3..]))
   tab.type(field, "ada")
   tab.click("Remove the chest from Ada")
   expect not tab.is_visible(field) and tab.screen().contains("No chests yet.")
   expect shown(tab).is_empty() and tab.is_focused(css("main h2"))
-  _ = open_page("/#{bos_chests()[1].0}")
+  _ = open_page("/#{bos_chests()[2].0}")
   expect tab.value(field) == ""
   expect shown(tab) == ["Cy | Block and Boot | Not opened yet"]
 }
 
 test "by keys, the focus goes through the rows that show, and back to the field after the last" {
   set_time_limit(2m)
-  tab = open_list(bos_chests())
+  tab = open_with_save("friends", save_of(bos_chests()))
   tab.type(field, "?")
   for key in ["tab", "tab", "enter"] { tab.press(key) }
   expect shown(tab) == ["{row_4} | Tea at four[?]", "1 of 3 chests"]
@@ -218,7 +204,7 @@ test "by keys, the focus goes through the rows that show, and back to the field 
 
 test "the focus goes to the next row that shows, though hidden ones are above" {
   set_time_limit(2m)
-  tab = open_list(bos_chests().reversed())
+  tab = open_with_save("friends", save_of(bos_chests().reversed()))
   tab.type(field, "m")
   tab.press_in("Remove the chest from a friend", "enter")
   expect shown(tab).last() == "2 of 3 chests" and tab.is_focused(css("main li:nth-child(2) a"))
@@ -226,7 +212,7 @@ test "the focus goes to the next row that shows, though hidden ones are above" {
 
 test "leaving the site empties the field, in case the browser keeps the page" {
   set_time_limit(2m)
-  tab = open_list(bos_chests())
+  tab = open_with_save("friends", save_of(bos_chests()))
   for _ in 0..2 {
     expect find(tab, "friend") == [row_3, "1 of 4 chests"]
     tab.fire_event(css("body"), "pagehide")

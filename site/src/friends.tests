@@ -1,15 +1,10 @@
 import json
 import ./ledger { Ledger }
-import ./letter { Letter }
-import ./link { pack }
-import ./pictures { pair_of, sticks_and_corners }
+import ./pictures { sticks_and_corners }
 import ./salvage { Reading, read_save }
+import ./samples { link_from }
 
 type Friend = ada | cy | di
-
-fn link_from(friend: Friend) -> Text {
-  pack(pair_of(:stick, :corner), Letter { from: friend.name, message: "Hi" })
-}
 
 fn senders(ledger: Ledger) -> List<Text> { listed_chests(ledger.chests).map(it => it.letter.from) }
 
@@ -19,9 +14,9 @@ type Deed = open | remove | play
 
 fn carry_out(edit ledger: Ledger, deed: Deed, friend: Friend, now: Moment) {
   match deed {
-    :open => ledger.open_link(link_from(friend), now)
-    :remove => ledger.remove_row(link_from(friend), now)
-    :play => ledger.record(link_from(friend), sticks_and_corners("aaa", ""), now)
+    :open => ledger.open_link(link_from(friend.name), now)
+    :remove => ledger.remove_row(link_from(friend.name), now)
+    :play => ledger.record(link_from(friend.name), sticks_and_corners("aaa", ""), now)
   }
 }
 
@@ -85,14 +80,14 @@ test "an unsaved arrival or removal takes no tile from another tab, though its c
   var full = Ledger(other.chests)
   carry_out(edit full, each(Deed.open, Deed.remove), :ada, at(10))
   match_of_six = sticks_and_corners("aaa/bbb", "aab/abb")
-  other.record(link_from(:ada), match_of_six, at(2))
+  other.record(link_from("ada"), match_of_six, at(2))
   full.catch_up(other.chests)
-  progress = full.progress(link_from(:ada))
+  progress = full.progress(link_from("ada"))
   expect [progress.latest, progress.best] == [match_of_six.layout(), match_of_six.layout()]
 }
 
 test "links in an older save are listed below later arrivals, and stay where they are" {
-  ids: List<Text> = ["1", link_from(:ada), "for-you-cut", link_from(:cy)]
+  ids: List<Text> = ["1", link_from("ada"), "for-you-cut", link_from("cy")]
   var ledger = Ledger(Map.of(ids, id => (id, Progress {})))
   expect senders(ledger) == ["cy", "ada"]
   carry_out(edit ledger, :open, :di, at(0))

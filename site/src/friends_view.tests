@@ -1,14 +1,14 @@
 import json
-import test_tabs { BrowserTab, becomes_true, css, open_blank_tab, wait }
+import test_tabs { BrowserTab, becomes_true, css, wait }
 import ./boards { Layout }
 import ./cell { from_sketch }
 import ./pictures { pair_of, sticks_and_corners, tiles_of }
 import ./playing {
-  adas_link, cys_link, drawn, go_to, is_chest_open, is_warned, keys, link_to, open_page, reload,
+  blank_tab_with, drawn, go_to, is_chest_open, is_warned, keys, open_page, open_with_save, reload,
   rows, win_with_twelve,
 }
-
 import ./progress { Progress }
+import ./samples { adas_link, cys_link, link_to, save_of }
 
 with test_tabs
 
@@ -49,9 +49,7 @@ test "an older save's links are listed, and a chest that's only been tried isn't
   set_time_limit(2m)
   gold = json.encode(sticks_and_corners("aaa/bbb", "aab/abb").layout())
   entry = "\{\"latest\":{gold},\"best\":{gold},\"moved_at\":\"2027-01-01T12:00:00.000Z\"}"
-  tab = open_blank_tab()
-  tab.store(:local, "progress", "\{\"1\":{entry},\"{adas_link()}\":{entry}}")
-  go_to(tab, "friends")
+  tab = open_with_save("friends", "\{\"1\":{entry},\"{adas_link()}\":{entry}}")
   expect rows(tab) == [ada_gold] and not is_warned(tab)
 
   tab.click("Lock a message")
@@ -115,8 +113,7 @@ test "a row doesn't wait for its ribbon" {
   set_time_limit(2m)
   pair = pair_of(:domino, :block)
   best = Layout { left: tiles_of("aa/bb"), right: tiles_of("aa/aa") }
-  tab = open_blank_tab()
-  tab.store(:local, "progress", "\{\"{link_to(pair)}\":{json.encode(Progress { best })}}")
+  tab = blank_tab_with(save_of([(link_to(pair), Progress { best })]))
   tab.visit("/#friends")
   expect rows(tab) == ["Ada | Domino and Block | 4 squares"]
   wait(1s)

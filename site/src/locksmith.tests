@@ -3,8 +3,9 @@ import ./boards { Boards }
 import ./cell { Cell }
 import ./chest { shelf }
 import ./pictures { pair_from, pair_of }
-import ./playing { copy_link, go_to, link_to, open_page, open_with_save, status_of, unsettled }
+import ./playing { copy_link, open_page, open_with_save, status_of }
 import ./progress { Progress }
+import ./samples { link_to, save_of, unsettled }
 
 data LessEffort { longer: Int = patient_steps, has_worker: Bool = true }
 
@@ -24,7 +25,8 @@ fn match_of(pair: Pair, full_steps: Int = quick_steps) -> Boards {
 }
 
 fn open_solved(latest: Boards, best: Boards) -> BrowserTab {
-  open_with_save(link_to(latest.pair()), Progress { latest: latest.layout(), best: best.layout() })
+  link = link_to(latest.pair())
+  open_with_save(link, save_of([(link, Progress { latest: latest.layout(), best: best.layout() })]))
 }
 
 fn search_for_longer(tab: BrowserTab) {
@@ -107,7 +109,7 @@ fn draw_on_pad(tab: BrowserTab, side: Str, cells: [Cell]) {
 }
 
 fn status_on(link: Str, boards: Boards) -> Text {
-  tab = open_with_save(link, Progress { latest: boards.layout() })
+  tab = open_with_save(link, save_of([(link, Progress { latest: boards.layout() })]))
   expect tab.texts(css(".result")) == ["Our match: 24 squares, best known"]
   status_of(tab)
 }

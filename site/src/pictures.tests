@@ -22,9 +22,13 @@ pub fn pair_from(left: Str, right: Str) -> Pair {
   Pair { left: Shape(from_sketch(left)), right: Shape(from_sketch(right)) }
 }
 
+pub fn boards_of(pair: Pair, left: Str, right: Str) -> Boards {
+  Boards(pair, layout: Layout { left: tiles_of(left), right: tiles_of(right) })
+}
+
 // The left lock takes sticks, and the right one corners.
 pub fn sticks_and_corners(left: Str, right: Str) -> Boards {
-  Boards(pair_of(:stick, :corner), layout: Layout { left: tiles_of(left), right: tiles_of(right) })
+  boards_of(pair_of(:stick, :corner), left, right)
 }
 
 pub fn twelve_squares() -> Boards { sticks_and_corners("aaaccc/bbbddd", "aabccd/abbcdd") }

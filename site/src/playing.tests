@@ -1,12 +1,7 @@
 // Helpers that play the page, and read its drawings back.
-import json
-import test_tabs { BrowserTab, css, open_tab, wait }
-import ./boards { Pair, Side }
+import test_tabs { BrowserTab, css, open_blank_tab, open_tab, wait }
+import ./boards { Side }
 import ./cell { Cell }
-import ./letter { Letter }
-import ./link { pack }
-import ./pictures { pair_from, pair_of }
-import ./progress { Progress }
 
 // Opens the page, and waits for its searches.
 pub fn open_page(address: Str, browser: Str = "tab") -> BrowserTab {
@@ -15,12 +10,18 @@ pub fn open_page(address: Str, browser: Str = "tab") -> BrowserTab {
   tab
 }
 
-pub fn link_to(pair: Pair) -> Text { pack(pair, Letter { from: "Ada", message: "Tea at four?" }) }
+// Opens the page at what follows the #, in a browser that has this text under "progress".
+pub fn open_with_save(fragment: Str, save: Str, browser: Str = "tab") -> BrowserTab {
+  tab = blank_tab_with(save, browser: browser)
+  go_to(tab, fragment)
+  tab
+}
 
-pub fn adas_link() -> Text { link_to(pair_of(:stick, :corner)) }
-
-pub fn cys_link() -> Text {
-  pack(pair_of(:block, :boot), Letter { from: "Cy", message: "Chess?" })
+// This is for a test that has more to store, or that looks before the searches have ended.
+pub fn blank_tab_with(save: Str, browser: Str = "tab") -> BrowserTab {
+  tab = open_blank_tab(browser: browser)
+  tab.store(:local, "progress", save)
+  tab
 }
 
 pub fn go_to(tab: BrowserTab, fragment: Str) {
@@ -47,19 +48,6 @@ pub fn rows(tab: BrowserTab) -> List<Text> {
   List.filled_by(tab.count(css("main li")), i => {
     tab.texts(css("main li:nth-child({i + 1}) a > *")).join(" | ")
   })
-}
-
-// These aren't on the shelf. Their 36 squares are only the best known, until a longer search.
-pub fn unsettled() -> Pair { pair_from("###./.###", "##../.##./..##") }
-
-// Opens a chest that has been played before.
-pub fn open_with_save(id: Str, progress: Progress) -> BrowserTab {
-  tab = open_page("/#workshop")
-  tab.store(:local, "progress", "\{\"{id}\": {json.encode(progress)}}")
-  tab.reload()
-  tab.visit("/#{id}")
-  wait(1s)
-  tab
 }
 
 // Moves the mouse to the middle of a cell.

@@ -1,13 +1,12 @@
 // A second press in one spot mustn't land on something that the first has put there.
-import json
-import test_tabs { BoundingBox, BrowserTab, css, open_blank_tab, role, wait }
+import test_tabs { BoundingBox, BrowserTab, css, role, wait }
 import ./letter { Letter }
 import ./link { pack }
 import ./pictures { pair_of, sticks_and_corners, twelve_squares }
 import ./playing {
-  adas_link, click_cell, go_to, is_chest_open, keys, open_first_chest, open_page, reload,
+  click_cell, go_to, is_chest_open, keys, open_first_chest, open_page, open_with_save, reload,
 }
-import ./progress { Progress }
+import ./samples { adas_link, left_open, link_from, save_of }
 
 with test_tabs
 
@@ -85,21 +84,11 @@ test "in any chest and any window, Undo, Redo and Clear stay put as a match come
 }
 
 // Four friends' chests have been left open.
-fn open_list(is_phone: Bool) -> BrowserTab {
-  tiles = sticks_and_corners("aaa/bbb", "aab/abb").layout()
-  ids = ["Ada", "Bo", "Cy", "Di"].map(from => pack(pair_of(:stick, :corner), Letter {
-    from,
-    message: "Tea at four?",
-  }))
-
-  tab = open_blank_tab()
+fn open_four_rows(is_phone: Bool) -> BrowserTab {
+  progress = left_open(sticks_and_corners("aaa/bbb", "aab/abb"))
+  save = save_of(["Ada", "Bo", "Cy", "Di"].map(name => (link_from(name), progress)))
+  tab = open_with_save("friends", save)
   tab.set_reduced_motion(true)
-  tab.store(
-    :local,
-    "progress",
-    json.encode(Map.of(ids, id => (id, Progress { latest: tiles, best: tiles }))),
-  )
-  go_to(tab, "friends")
   if is_phone { tab.resize(390, 844) } else { tab.resize(1400, 900) }
   tab
 }
@@ -136,7 +125,7 @@ fn is_as_it_was_left(tab: BrowserTab) -> Bool {
 test "a double click or tap on a row shows its chest as it was left, and later presses count" {
   set_time_limit(5m)
   is_phone = each(false, true)
-  tab = open_list(is_phone)
+  tab = open_four_rows(is_phone)
   for name in ["Ada", "Bo", "Cy", "Di"] {
     go_to(tab, "friends")
     double_press(tab, css(".sender", text: name), 150ms, is_phone)
@@ -157,7 +146,7 @@ test "a double click or tap on a row shows its chest as it was left, and later p
 test "whatever leads to a chest, pressing it twice does just what pressing it once does" {
   set_time_limit(5m)
   (is_phone, gap) = each((false, 20ms), (false, 800ms), (true, 150ms))
-  tab = open_list(is_phone)
+  tab = open_four_rows(is_phone)
   for (opener, closer) in [
     ("From friends", css(".sender", text: "Cy")),
     ("How to play", role(:button, "Got it")),
@@ -182,7 +171,7 @@ test "whatever leads to a chest, pressing it twice does just what pressing it on
 test "after a row, a press elsewhere counts at once, and quick ones in its spot a second later" {
   set_time_limit(5m)
   is_phone = each(false, true)
-  tab = open_list(is_phone)
+  tab = open_four_rows(is_phone)
   place = tab.bounding_box(css(".sender", text: "Ada"))
   press_at(tab, place, is_phone)
   click_cell(tab, :left, 8, 0)

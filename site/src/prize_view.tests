@@ -2,10 +2,10 @@ import test_tabs { css, wait }
 import ./cell { to_sketch }
 import ./offer { find_offer }
 import ./playing {
-  drawn, is_chest_open, keys, link_to, open_first_chest, open_page, open_with_save, status_of,
-  unsettled,
+  drawn, is_chest_open, keys, open_first_chest, open_page, open_with_save, status_of,
 }
 import ./progress { Progress }
+import ./samples { link_to, save_of, unsettled }
 
 with test_tabs
 
@@ -58,7 +58,8 @@ test "a result is labeled best known until a longer search has proved it" {
 test "a gold match is only called the smallest once that's proved" {
   set_time_limit(2m)
   offer = find_offer(unsettled()) else panic("they have a match")
-  tab = open_with_save(link_to(unsettled()), Progress { latest: offer.best.layout() })
+  link = link_to(unsettled())
+  tab = open_with_save(link, save_of([(link, Progress { latest: offer.best.layout() })]))
   expect status_of(tab) == "A match of 36 squares wins the gold ribbon! We know of none smaller."
   tab.click("Search for a smaller one")
   wait(1s)

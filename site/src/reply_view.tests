@@ -5,9 +5,9 @@ import ./letter { Letter }
 import ./link { forged_replies, pack, unpack }
 import ./pictures { pair_from, pair_of, tiles_of, twelve_squares }
 import ./playing {
-  adas_link, copy_link, drawn, go_to, is_chest_open, keys, open_page, reload, rows, status_of,
-  win_with_twelve,
+  copy_link, drawn, go_to, is_chest_open, keys, open_page, rows, status_of, win_with_twelve,
 }
+import ./samples { adas_link }
 
 with test_tabs
 

@@ -1,20 +1,13 @@
 import ./chest { Chest, shelf }
-import ./letter { Letter }
-import ./link { pack }
 import ./listing { opening }
-import ./offer { find_offer }
-
-fn solved(chest: Chest) -> Progress {
-  layout = (find_offer(chest.pair) else panic("it has a match")).best.layout()
-  Progress { latest: layout, best: layout, moved_at: Moment.checked_from_ms(1_800_000_000_000) }
-}
+import ./samples { adas_link, solved }
 
 // Damage can turn the id "12" into either of the other two from the shelf.
 fn whole_save() -> Map<Text, Progress> {
-  link = pack(shelf[0].pair, Letter { from: "Ada", message: "Tea at four?" })
+  (link, moved_at) = (adas_link(), Moment.from_seconds(1_800_000_000))
   chests = [shelf[0], shelf[11], Chest { ..shelf[0], id: link }, shelf[1]]
-  var save = Map.of(chests, chest => (chest.id, solved(chest)))
-  save[link] = solved(shelf[0]).relisted(opening(Moment.from_seconds(1_700_000_000)))
+  var save = Map.of(chests, chest => (chest.id, Progress { ..solved(chest), moved_at }))
+  save[link] = save[link].relisted(opening(Moment.from_seconds(1_700_000_000)))
   save
 }
 

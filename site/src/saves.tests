@@ -3,6 +3,7 @@ import ./boards { Layout }
 import ./cell { Cell, from_sketch }
 import ./pictures { tiles_of }
 import ./playing { drawn, is_chest_open, keys, open_first_chest, open_page, open_with_save }
+import ./samples { save_of }
 
 with test_tabs
 
@@ -27,7 +28,7 @@ test "saved tiles that overlap, or lie far off the board, don't open the chest" 
     right: tiles_of("aa/a") + tiles_of(".aa/..a") + tiles_of("a/aa"),
   }
 
-  tab = open_with_save("1", Progress { latest: layout, best: layout })
+  tab = open_with_save("1", save_of([("1", Progress { latest: layout, best: layout })]))
   expect tab.texts(css(".tally")) == ["2 tiles", "1 tile"] and not is_chest_open(tab)
 }
 
@@ -84,14 +85,14 @@ test "a tab that hasn't heard of another's best match doesn't save over it" {
 test "a saved match becomes the best again if that part of the save is damaged" {
   set_time_limit(2m)
   latest = Layout { left: tiles_of("aaa/bbb"), right: tiles_of("aab/abb") }
-  tab = open_with_save("1", Progress { latest })
+  tab = open_with_save("1", save_of([("1", Progress { latest })]))
   expect is_chest_open(tab) and your_best(tab) == ["Your best: 6 squares"]
 }
 
 test "a saved best that isn't a match wins nothing" {
   set_time_limit(2m)
   best = Layout { left: tiles_of("aaa"), right: tiles_of("aaa") }
-  tab = open_with_save("1", Progress { best })
+  tab = open_with_save("1", save_of([("1", Progress { best })]))
   expect your_best(tab).is_empty() and tab.count(css(".earned, .shelf .rosette")) == 0
 }
 

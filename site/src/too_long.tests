@@ -3,13 +3,15 @@ import test_tabs { BrowserTab, css }
 import ./letter { Letter }
 import ./link { unpack }
 import ./pictures { twelve_squares }
-import ./playing { adas_link, copy_link, go_to, open_with_save, reload }
+import ./playing { copy_link, go_to, open_with_save, reload }
 import ./progress { Progress }
+import ./samples { adas_link, save_of }
 
 with test_tabs
 
 fn open_workshop(is_reply: Bool) -> BrowserTab {
-  tab = open_with_save(adas_link(), Progress { best: twelve_squares().layout() })
+  won = Progress { best: twelve_squares().layout() }
+  tab = open_with_save(adas_link(), save_of([(adas_link(), won)]))
   go_to(tab, if is_reply { "write-back-{adas_link()}" } else { "workshop" })
   tab
 }

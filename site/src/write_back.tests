@@ -1,11 +1,10 @@
 // Making a reply in the workshop.
-import test_tabs { BrowserTab, css, wait }
+import test_tabs { BrowserTab, css }
 import ./letter { Letter }
 import ./link { pack, unpack }
-import ./pictures { pair_of, twelve_squares }
-import ./playing {
-  adas_link, copy_link, go_to, keys, open_first_chest, open_page, reload, win_with_twelve,
-}
+import ./pictures { pair_of }
+import ./playing { copy_link, go_to, open_first_chest, open_page, reload, win_with_twelve }
+import ./samples { adas_link }
 
 with test_tabs
 
