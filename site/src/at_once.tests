@@ -2,8 +2,10 @@
 import random
 import test_tabs { BrowserTab, css, wait }
 import ./listing { opening, removal }
-import ./pictures { sticks_and_corners }
-import ./playing { go_to, is_warned, open_first_chest, open_page, open_with_save }
+import ./pictures { six_squares, sticks_and_corners }
+import ./playing {
+  go_to, is_warned, open_first_chest, open_page, open_with_save, tallies, your_best,
+}
 import ./progress { Progress }
 import ./samples { left_open, link_from, save_of }
 
@@ -13,7 +15,7 @@ with test_tabs
 fn three_chests() -> Text {
   (stick, time) = (sticks_and_corners("aaa", ""), Moment.from_seconds(1_790_000_000))
   save_of([
-    ("1", left_open(sticks_and_corners("aaa/bbb", "aab/abb"))),
+    ("1", left_open(six_squares())),
     (link_from("Ada"), Progress { latest: stick.layout(), listing: opening(time) }),
     (link_from("Bo"), Progress { listing: removal(time) }),
   ])
@@ -55,7 +57,7 @@ fn senders(watcher: BrowserTab) -> List<Text> {
 
 fn tiles_and_best(tab: BrowserTab, fragment: Str) -> List<Text> {
   go_to(tab, fragment)
-  tab.texts(css(".tally, .your-best"))
+  tallies(tab) + your_best(tab)
 }
 
 test "links that are opened at once get a row each, and cost an earlier save nothing" {

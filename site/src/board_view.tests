@@ -1,6 +1,6 @@
 import test_tabs { css }
 import ./cell { from_sketch, to_sketch }
-import ./playing { click_cell, drawn, keys, open_page, point }
+import ./playing { click_cell, drawn, keys, open_page, point, tallies }
 
 with test_tabs
 
@@ -26,7 +26,7 @@ test "a tile lands where its preview was, and the other board shows its shadow" 
   expect tab.attribute(css(".side-right .echo"), "d") == border_path(from_sketch(".#/.#/.#"))
   click_cell(tab, :left, 1, 0)
   expect drawn(tab, ".placed .stud") == from_sketch(".#/.#/.#")
-  expect tab.texts(css(".tally")) == ["1 tile", "0 tiles"]
+  expect tallies(tab) == ["1 tile", "0 tiles"]
 }
 
 test "Turn and Flip change only their own side's tile" {
@@ -94,7 +94,7 @@ test "a second finger does nothing, and a canceled drag puts the tile back" {
 test "a tap that takes a tile back leaves no preview in its place" {
   tab = open_page("/")
   for side in ["left", "right", "left"] { tab.tap(css(".side-{side} .board")) }
-  expect tab.texts(css(".tally")) == ["0 tiles", "1 tile"] and tab.count(css(".preview")) == 0
+  expect tallies(tab) == ["0 tiles", "1 tile"] and tab.count(css(".preview")) == 0
 }
 
 test "tabbing to a board shows its cursor" {

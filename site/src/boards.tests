@@ -1,7 +1,7 @@
-import ./pictures { sticks_and_corners, tiles_of }
+import ./pictures { six_squares, sticks_and_corners, tiles_of }
 
 test "boards match when they cover the same squares" {
-  boards = sticks_and_corners("aaa/bbb", "aab/abb")
+  boards = six_squares()
   expect boards.is_match() and boards.area() == 6
 }
 

@@ -3,7 +3,8 @@ import json
 import test_tabs { BrowserTab, css, wait }
 import ./chest { shelf }
 import ./playing {
-  is_chest_open, is_warned, keys, open_first_chest, open_page, open_with_save, reload,
+  is_chest_open, is_warned, keys, open_first_chest, open_page, open_with_save, reload, tallies,
+  your_best,
 }
 import ./samples { solved }
 
@@ -23,7 +24,7 @@ test "one damaged entry resets only its own chest, and the page says so once" {
   open_first_chest(tab)
   damaged = damage_second_chest(tab)
   reload(tab)
-  expect is_chest_open(tab) and tab.texts(css(".your-best")) == ["Your best: 6 squares"]
+  expect is_chest_open(tab) and your_best(tab) == ["Your best: 6 squares"]
   expect tab.is_visible("Chest 1, Stick and Corner, gold ribbon")
   tab.visit("/#2")
   expect tab.count(css(".placed")) == 0 and is_warned(tab)
@@ -144,6 +145,6 @@ test "a save from before moves were timed opens, with no warning" {
   )
 
   tab.visit("/#1")
-  expect tab.texts(css(".tally, .your-best")) == ["2 tiles", "0 tiles", "Your best: 6 squares"]
+  expect tallies(tab) + your_best(tab) == ["2 tiles", "0 tiles", "Your best: 6 squares"]
   expect not is_warned(tab)
 }

@@ -2,8 +2,8 @@ import test_tabs { BrowserTab, css, wait }
 import ./boards { Boards }
 import ./letter { Letter }
 import ./link { pack }
-import ./pictures { boards_of, pair_of, sticks_and_corners, twelve_squares }
-import ./playing { is_chest_open, keys, open_first_chest, open_page, open_with_save, reload }
+import ./pictures { boards_of, pair_of, six_squares, twelve_squares }
+import ./playing { is_chest_open, keys, open_first_chest, open_page, open_with_save, reload, rows }
 import ./progress { Progress }
 import ./samples { left_open, save_of }
 
@@ -39,38 +39,20 @@ fn bos_chests() -> List<(Text, Progress)> {
     entry(
       "Ada",
       "Meet me in the café on Mill Lane at four. Don't forget your book!",
-      sticks_and_corners("aaa/bbb", "aab/abb"),
+      six_squares(),
     ),
   ]
 }
 
-// The rows that show, and then the count. Square brackets stand for the mark.
-fn shown(tab: BrowserTab) -> List<Text> {
-  var lines = List<Text>()
-  for number in 1..=tab.count(css("main li")) {
-    row = "main li:nth-child({number})"
-    if not tab.is_visible(css(row)) { continue }
-    parts = tab.texts(css("{row} a > :not(.excerpt)"))
-    excerpts = tab.texts(css("{row} .excerpt")).map(line => {
-      marked = tab.texts(css("{row} mark")).join("")
-      line.replace_first(marked, "[{marked}]")
-    })
-
-    lines.push((parts + excerpts).join(" | "))
-  }
-
-  lines + tab.texts(css("main [role=status]")).filter(count => not count.is_empty())
-}
-
 fn find(tab: BrowserTab, text: Str) -> List<Text> {
   tab.type(field, text)
-  shown(tab)
+  rows(tab)
 }
 
 test "a blank field leaves the list as it is, and a name finds its rows" {
   set_time_limit(2m)
   tab = open_with_save("friends", save_of(bos_chests()))
-  expect shown(tab) == [row_1, row_2, row_3, row_4]
+  expect rows(tab) == [row_1, row_2, row_3, row_4]
   expect find(tab, "ada") == [row_1, row_4, "2 of 4 chests"]
   expect find(tab, "   ") == [row_1, row_2, row_3, row_4]
   expect find(tab, "friend") == [row_3, "1 of 4 chests"]
@@ -116,16 +98,16 @@ test "a row that's found can be removed or pressed, and Escape or leaving emptie
   tab = open_with_save("friends", save_of(bos_chests()))
   tab.type(field, "four")
   tab.click(css("main li:nth-child(4) button"))
-  expect shown(tab)
+  expect rows(tab)
     == ["{row_1} | …afé on Mill Lane at [four]. Don't forget your …", "1 of 3 chests"]
   tab.press_in(field, "escape")
-  expect tab.value(field) == "" and shown(tab) == [row_1, row_2, row_3]
+  expect tab.value(field) == "" and rows(tab) == [row_1, row_2, row_3]
 
   tab.type(field, "chess")
   tab.click(css("main li:not([hidden]) a"))
   expect is_chest_open(tab) and tab.has_text(css(".letter"), "from Cy")
   if each(true, false) { tab.back() } else { tab.click("From friends") }
-  expect tab.value(field) == "" and shown(tab) == [row_1, row_2, row_3]
+  expect tab.value(field) == "" and rows(tab) == [row_1, row_2, row_3]
 }
 
 fn everything_stored(tab: BrowserTab) -> List<(Text, Text?)> {
@@ -139,14 +121,14 @@ test "finding saves nothing, and what's found follows another tab" {
   before = everything_stored(first)
   first.type(field, "ada")
   wait(1m)
-  expect shown(second) == [row_1, row_2, row_3, row_4]
+  expect rows(second) == [row_1, row_2, row_3, row_4]
   expect everything_stored(first) == before and first.address() == "/#friends"
 
   second.click(css("main li:first-child button"))
   wait(1s)
-  expect shown(first) == [row_4, "1 of 3 chests"]
+  expect rows(first) == [row_4, "1 of 3 chests"]
   reload(first)
-  expect first.value(field) == "" and shown(first) == [row_2, row_3, row_4]
+  expect first.value(field) == "" and rows(first) == [row_2, row_3, row_4]
 }
 
 test "a letter is looked in only once it has been unlocked, and then even if its chest is shut" {
@@ -165,7 +147,7 @@ test "a letter is looked in only once it has been unlocked, and then even if its
   open_first_chest(player)
   player.click("Clear")
   wait(1s)
-  expect not is_chest_open(player) and shown(list) == ["{row_1} | Ada's [secret]", "1 of 1 chest"]
+  expect not is_chest_open(player) and rows(list) == ["{row_1} | Ada's [secret]", "1 of 1 chest"]
 }
 
 test "unlocking one chest doesn't unlock another with the same sender and tiles" {
@@ -183,10 +165,10 @@ test "the field goes with the last row, and comes back empty" {
   tab.type(field, "ada")
   tab.click("Remove the chest from Ada")
   expect not tab.is_visible(field) and tab.screen().contains("No chests yet.")
-  expect shown(tab).is_empty() and tab.is_focused(css("main h2"))
+  expect rows(tab).is_empty() and tab.is_focused(css("main h2"))
   _ = open_page("/#{bos_chests()[2].0}")
   expect tab.value(field) == ""
-  expect shown(tab) == ["Cy | Block and Boot | Not opened yet"]
+  expect rows(tab) == ["Cy | Block and Boot | Not opened yet"]
 }
 
 test "by keys, the focus goes through the rows that show, and back to the field after the last" {
@@ -194,12 +176,12 @@ test "by keys, the focus goes through the rows that show, and back to the field 
   tab = open_with_save("friends", save_of(bos_chests()))
   tab.type(field, "?")
   for key in ["tab", "tab", "enter"] { tab.press(key) }
-  expect shown(tab) == ["{row_4} | Tea at four[?]", "1 of 3 chests"]
+  expect rows(tab) == ["{row_4} | Tea at four[?]", "1 of 3 chests"]
   expect tab.is_focused(css("main li:last-child a"))
   for key in ["tab", "enter"] { tab.press(key) }
-  expect shown(tab) == ["No chest found."] and tab.is_focused(field)
+  expect rows(tab) == ["No chest found."] and tab.is_focused(field)
   tab.press("escape")
-  expect shown(tab) == [row_1, row_3] and tab.is_focused(field)
+  expect rows(tab) == [row_1, row_3] and tab.is_focused(field)
 }
 
 test "the focus goes to the next row that shows, though hidden ones are above" {
@@ -207,7 +189,7 @@ test "the focus goes to the next row that shows, though hidden ones are above" {
   tab = open_with_save("friends", save_of(bos_chests().reversed()))
   tab.type(field, "m")
   tab.press_in("Remove the chest from a friend", "enter")
-  expect shown(tab).last() == "2 of 3 chests" and tab.is_focused(css("main li:nth-child(2) a"))
+  expect rows(tab).last() == "2 of 3 chests" and tab.is_focused(css("main li:nth-child(2) a"))
 }
 
 test "leaving the site empties the field, in case the browser keeps the page" {
@@ -216,6 +198,6 @@ test "leaving the site empties the field, in case the browser keeps the page" {
   for _ in 0..2 {
     expect find(tab, "friend") == [row_3, "1 of 4 chests"]
     tab.fire_event(css("body"), "pagehide")
-    expect tab.value(field) == "" and shown(tab) == [row_1, row_2, row_3, row_4]
+    expect tab.value(field) == "" and rows(tab) == [row_1, row_2, row_3, row_4]
   }
 }

@@ -1,14 +1,12 @@
 import json
 import ./ledger { Ledger }
-import ./pictures { sticks_and_corners }
+import ./pictures { six_squares, sticks_and_corners }
 import ./salvage { Reading, read_save }
-import ./samples { link_from }
+import ./samples { at, link_from }
 
 type Friend = ada | cy | di
 
 fn senders(ledger: Ledger) -> List<Text> { listed_chests(ledger.chests).map(it => it.letter.from) }
-
-fn at(seconds: Int) -> Moment { Moment.from_seconds(seconds) }
 
 type Deed = open | remove | play
 
@@ -31,7 +29,7 @@ test "the list is as a plain one would be, whatever the clock says" (
 ) {
   var ledger = Ledger(Map()), names = List<Text>()
   for (deed, friend, seconds) in steps {
-    carry_out(edit ledger, deed, friend, at(seconds))
+    carry_out(edit ledger, deed, friend, at(1s * Int(seconds)))
     follow(edit names, deed, friend)
     expect senders(ledger) == names
   }
@@ -44,7 +42,7 @@ test "two tabs end up with one list, whichever of their saves fail" (
   for i, (deed, friend, is_first, has_room) in steps {
     edit tab = tabs[if is_first { 0 } else { 1 }]
     tab.catch_up(saved)
-    carry_out(edit tab, deed, friend, at(i + 1))
+    carry_out(edit tab, deed, friend, at(1s * (i + 1)))
     follow(edit names, deed, friend)
     if has_room {
       saved = tab.chests
@@ -67,38 +65,37 @@ test "two tabs end up with one list, whichever of their saves fail" (
 
 test "a chest that two tabs have opened keeps its first place" {
   var full = Ledger(Map()), other = Ledger(Map())
-  carry_out(edit full, :open, :cy, at(1))
-  carry_out(edit other, :open, :ada, at(2))
-  carry_out(edit other, :open, :cy, at(3))
+  carry_out(edit full, :open, :cy, at(1s))
+  carry_out(edit other, :open, :ada, at(2s))
+  carry_out(edit other, :open, :cy, at(3s))
   full.catch_up(other.chests)
   expect senders(full) == ["ada", "cy"]
 }
 
 test "an unsaved arrival or removal takes no tile from another tab, though its clock is behind" {
   var other = Ledger(Map())
-  carry_out(edit other, :play, :ada, at(9))
+  carry_out(edit other, :play, :ada, at(9s))
   var full = Ledger(other.chests)
-  carry_out(edit full, each(Deed.open, Deed.remove), :ada, at(10))
-  match_of_six = sticks_and_corners("aaa/bbb", "aab/abb")
-  other.record(link_from("ada"), match_of_six, at(2))
+  carry_out(edit full, each(Deed.open, Deed.remove), :ada, at(10s))
+  other.record(link_from("ada"), six_squares(), at(2s))
   full.catch_up(other.chests)
   progress = full.progress(link_from("ada"))
-  expect [progress.latest, progress.best] == [match_of_six.layout(), match_of_six.layout()]
+  expect [progress.latest, progress.best] == [six_squares().layout(), six_squares().layout()]
 }
 
 test "links in an older save are listed below later arrivals, and stay where they are" {
   ids: List<Text> = ["1", link_from("ada"), "for-you-cut", link_from("cy")]
   var ledger = Ledger(Map.of(ids, id => (id, Progress {})))
   expect senders(ledger) == ["cy", "ada"]
-  carry_out(edit ledger, :open, :di, at(0))
-  for deed in [Deed.open, Deed.play] { carry_out(edit ledger, deed, :ada, at(5)) }
+  carry_out(edit ledger, :open, :di, at(0s))
+  for deed in [Deed.open, Deed.play] { carry_out(edit ledger, deed, :ada, at(5s)) }
   expect senders(ledger) == ["di", "cy", "ada"]
 }
 
 test "an arrival after one from the far future is still first, and can be read back" {
   var ledger = Ledger(Map())
   carry_out(edit ledger, :open, :ada, Moment.from_ms(253_402_300_799_999))
-  carry_out(edit ledger, :open, :cy, at(5))
+  carry_out(edit ledger, :open, :cy, at(5s))
   expect senders(ledger) == ["cy", "ada"]
   expect read_save(json.encode(ledger.chests)) == Reading { chests: ledger.chests }
 }

@@ -2,7 +2,7 @@ import json
 import test_tabs { BrowserTab, becomes_true, css, wait }
 import ./boards { Layout }
 import ./cell { from_sketch }
-import ./pictures { pair_of, sticks_and_corners, tiles_of }
+import ./pictures { pair_of, six_squares, tiles_of }
 import ./playing {
   blank_tab_with, drawn, go_to, is_chest_open, is_warned, keys, open_page, open_with_save, reload,
   rows, win_with_twelve,
@@ -47,7 +47,7 @@ test "playable chests are listed once each, newest first, and a row leads back t
 
 test "an older save's links are listed, and a chest that's only been tried isn't" {
   set_time_limit(2m)
-  gold = json.encode(sticks_and_corners("aaa/bbb", "aab/abb").layout())
+  gold = json.encode(six_squares().layout())
   entry = "\{\"latest\":{gold},\"best\":{gold},\"moved_at\":\"2027-01-01T12:00:00.000Z\"}"
   tab = open_with_save("friends", "\{\"1\":{entry},\"{adas_link()}\":{entry}}")
   expect rows(tab) == [ada_gold] and not is_warned(tab)

@@ -1,5 +1,5 @@
 import ./boards { Layout }
-import ./pictures { pair_from, sticks_and_corners, tiles_of }
+import ./pictures { pair_from, six_squares, sticks_and_corners, tiles_of }
 
 fn with_sticks(picture: Str) -> Game { Game(sticks_and_corners(picture, "")) }
 
@@ -67,7 +67,7 @@ test "a tile goes back if it's dropped on another, and away if it's dropped off 
 }
 
 test "the chest shuts while a tile is carried, and opens again if that's canceled" {
-  var game = Game(sticks_and_corners("aaa/bbb", "aab/abb"))
+  var game = Game(six_squares())
   press(edit game, 0, 0)
   point(edit game, 5, 5)
   expect not game.is_open()

@@ -2,15 +2,13 @@ import test_tabs { css }
 import ./boards { Pair }
 import ./offer { find_offer }
 import ./paths { border_path }
-import ./pictures { pair_of, sticks_and_corners, tiles_of }
-import ./playing { keys, open_page, status_of }
+import ./pictures { pair_of, six_squares, sticks_and_corners, tiles_of }
+import ./playing { keys, open_page, status_of, tallies }
 import ./polyominoes { drawable_tiles }
 import ./shape { Shape }
 import ./toy { Toy }
 
-fn hint(left: Str, right: Str) -> Hint {
-  hint_for(sticks_and_corners(left, right), sticks_and_corners("aaa/bbb", "aab/abb"))
-}
+fn hint(left: Str, right: Str) -> Hint { hint_for(sticks_and_corners(left, right), six_squares()) }
 
 test "a hint follows the player's tiles, wherever and however they lie" {
   expect hint("a/a/a", "aa/.a") == :on_track
@@ -42,7 +40,7 @@ test "hints alone never open a chest, whatever tile was drawn" {
 test "Hint adds tiles that Undo takes back, and then leaves the rest" with test_tabs {
   tab = open_page("/")
   for _ in 0..3 { tab.click("Hint") }
-  expect tab.texts(css(".tally")) == ["1 tile", "1 tile"]
+  expect tallies(tab) == ["1 tile", "1 tile"]
   expect status_of(tab).starts_with("These tiles can all stay")
   tab.click("Undo")
   expect tab.count(css(".placed")) == 1 and status_of(tab).starts_with("Still to cover")

@@ -3,7 +3,7 @@ import ./boards { Boards }
 import ./cell { Cell }
 import ./chest { shelf }
 import ./pictures { pair_from, pair_of }
-import ./playing { copy_link, open_page, open_with_save, status_of }
+import ./playing { copy_link, open_page, open_with_save, reload, status_of, your_best }
 import ./progress { Progress }
 import ./samples { link_to, save_of, unsettled }
 
@@ -73,8 +73,7 @@ test "after a longer search, Peek shows the smaller match, and a reload keeps th
   search_for_longer(tab)
   tab.click("Peek")
   expect tab.count(css("dialog .side-left .stud")) == 18
-  tab.reload()
-  wait(1s)
+  reload(tab)
   expect tab.texts(css(".earned")) == ["Gold 24 squares"]
 }
 
@@ -82,7 +81,7 @@ test "the page doesn't say that it knows of none smaller than the player's own b
     with test_tabs, Effort = LessEffort {} {
   set_time_limit(2m)
   tab = open_solved(match_of(beatable(), full_steps: 0), match_of(beatable()))
-  expect tab.texts(css(".your-best")) == ["Your best: 18 squares"]
+  expect your_best(tab) == ["Your best: 18 squares"]
   expect status_of(tab) == "A match of 24 squares wins the gold ribbon! There's a smaller one."
 }
 

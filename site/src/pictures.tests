@@ -31,4 +31,6 @@ pub fn sticks_and_corners(left: Str, right: Str) -> Boards {
   boards_of(pair_of(:stick, :corner), left, right)
 }
 
+pub fn six_squares() -> Boards { sticks_and_corners("aaa/bbb", "aab/abb") }
+
 pub fn twelve_squares() -> Boards { sticks_and_corners("aaaccc/bbbddd", "aabccd/abbcdd") }

@@ -42,12 +42,30 @@ pub fn copy_link(tab: BrowserTab) -> Text {
   tab.value("The link").cut('#').1 else ""
 }
 
-// Each row of the list of friends' chests, which has to be showing.
+// Reads the list of friends' chests, which has to be showing. It gives the rows that show, and then
+// the count of those that were found, if there is one. Square brackets stand for the mark.
 pub fn rows(tab: BrowserTab) -> List<Text> {
   expect tab.texts(css("main h2")) == ["From friends"]
-  List.filled_by(tab.count(css("main li")), i => {
-    tab.texts(css("main li:nth-child({i + 1}) a > *")).join(" | ")
-  })
+  count = tab.texts(css("main [role=status]")).filter(text => not text.is_empty())
+  var lines = List<Text>()
+  for number in 1..=tab.count(css("main li")) {
+    row = "main li:nth-child({number})"
+    if not tab.is_visible(css(row)) {
+      // Only finding hides a row.
+      expect not count.is_empty()
+      continue
+    }
+
+    parts = tab.texts(css("{row} a > :not(.excerpt)"))
+    excerpts = tab.texts(css("{row} .excerpt")).map(line => {
+      marked = tab.texts(css("{row} mark")).join("")
+      line.replace_first(marked, "[{marked}]")
+    })
+
+    lines.push((parts + excerpts).join(" | "))
+  }
+
+  lines + count
 }
 
 // Moves the mouse to the middle of a cell.
@@ -82,6 +100,11 @@ pub fn drawn(tab: BrowserTab, selector: Str) -> List<Cell> {
   expect cells.size == tab.count(css(selector))
   cells
 }
+
+// How many tiles each board has.
+pub fn tallies(tab: BrowserTab) -> List<Text> { tab.texts(css(".tally")) }
+
+pub fn your_best(tab: BrowserTab) -> List<Text> { tab.texts(css(".your-best")) }
 
 pub fn status_of(tab: BrowserTab) -> Text { tab.texts(css(".bar [role=status]")).join("") }
 

@@ -2,15 +2,14 @@
 import test_tabs { BoundingBox, BrowserTab, css, role, wait }
 import ./letter { Letter }
 import ./link { pack }
-import ./pictures { pair_of, sticks_and_corners, twelve_squares }
+import ./pictures { pair_of, six_squares, twelve_squares }
 import ./playing {
   click_cell, go_to, is_chest_open, keys, open_first_chest, open_page, open_with_save, reload,
+  tallies,
 }
 import ./samples { adas_link, left_open, link_from, save_of }
 
 with test_tabs
-
-fn tallies(tab: BrowserTab) -> List<Text> { tab.texts(css(".tally")) }
 
 // Presses wherever the mouse is.
 fn press_twice(tab: BrowserTab, gap: Duration) {
@@ -85,7 +84,7 @@ test "in any chest and any window, Undo, Redo and Clear stay put as a match come
 
 // Four friends' chests have been left open.
 fn open_four_rows(is_phone: Bool) -> BrowserTab {
-  progress = left_open(sticks_and_corners("aaa/bbb", "aab/abb"))
+  progress = left_open(six_squares())
   save = save_of(["Ada", "Bo", "Cy", "Di"].map(name => (link_from(name), progress)))
   tab = open_with_save("friends", save)
   tab.set_reduced_motion(true)

@@ -2,7 +2,7 @@ import test_tabs { css, wait }
 import ./cell { to_sketch }
 import ./offer { find_offer }
 import ./playing {
-  drawn, is_chest_open, keys, open_first_chest, open_page, open_with_save, status_of,
+  drawn, is_chest_open, keys, open_first_chest, open_page, open_with_save, status_of, your_best,
 }
 import ./progress { Progress }
 import ./samples { link_to, save_of, unsettled }
@@ -82,7 +82,5 @@ test "a second tab's larger match doesn't replace the first tab's best" {
   keys(second, :left, "down down")
   open_first_chest(second)
   expect status_of(second).starts_with("A match of 12 squares")
-  for tab in [first, second] {
-    expect tab.texts(css(".your-best")) == ["Your best: 6 squares"]
-  }
+  for tab in [first, second] { expect your_best(tab) == ["Your best: 6 squares"] }
 }

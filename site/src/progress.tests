@@ -1,8 +1,8 @@
-import ./pictures { sticks_and_corners }
+import ./pictures { six_squares, sticks_and_corners, twelve_squares }
 
 test "the best is the smallest match so far" {
-  small = sticks_and_corners("aaa/bbb", "aab/abb")
-  large = sticks_and_corners("aaaccc/bbbddd", "aabccd/abbcdd")
+  small = six_squares()
+  large = twelve_squares()
   unfinished = sticks_and_corners("aaa", "")
   var progress = Progress {}, bests = List<Int?>()
   for boards in [unfinished, large, small, large, unfinished] {

@@ -5,7 +5,8 @@ import ./letter { Letter }
 import ./link { forged_replies, pack, unpack }
 import ./pictures { pair_from, pair_of, tiles_of, twelve_squares }
 import ./playing {
-  copy_link, drawn, go_to, is_chest_open, keys, open_page, rows, status_of, win_with_twelve,
+  copy_link, drawn, go_to, is_chest_open, keys, open_page, rows, status_of, tallies,
+  win_with_twelve,
 }
 import ./samples { adas_link }
 
@@ -42,7 +43,8 @@ test "a reply shows its sender's result, keeps its secrets until it's opened, an
   expect drawn(ada, ".reply .side-left .stud") == from_sketch("###")
   expect drawn(ada, ".reply .side-right .stud") == from_sketch("##/#")
   expect ada.count(css(".reply .ribbon-silver")) == 1
-  expect ada.texts(css(".tally, .prizes li"))[..3] == ["0 tiles", "0 tiles", "Gold 8 squares"]
+  expect tallies(ada) == ["0 tiles", "0 tiles"]
+  expect ada.texts(css(".prizes li"))[0] == "Gold 8 squares"
   expect ada.count(css(".match-picture, .earned, .shelf .rosette")) == 0
   for secret in ["Yes please", "Tea at four?", "See how", "Your best", "Write back"] {
     expect not ada.screen().contains(secret)

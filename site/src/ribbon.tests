@@ -1,6 +1,6 @@
 import ./boards { Layout }
 import ./offer { find_offer }
-import ./pictures { pair_from, pair_of, sticks_and_corners, tiles_of }
+import ./pictures { pair_from, pair_of, six_squares, sticks_and_corners, tiles_of }
 
 // Repeats the smallest match of sticks and corners, which has six squares.
 fn ribbon_for_copies(count: Int) -> Ribbon? {
@@ -18,7 +18,7 @@ expect ribbon_for_copies(3) == :bronze
 // This borrows an offer of 12 squares from another pair.
 test "a match that's smaller than the page's earns the rainbow" {
   offer = find_offer(pair_of(:stick, :rod)) else panic("they have a match")
-  expect ribbon_for(sticks_and_corners("aaa/bbb", "aab/abb"), offer) == :rainbow
+  expect ribbon_for(six_squares(), offer) == :rainbow
 }
 
 test "the smallest match beats a hasty search of the same pair" {

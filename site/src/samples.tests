@@ -1,4 +1,4 @@
-// Links and saves for tests to begin from.
+// Links, times and saves for tests to begin from.
 import json
 import ./boards { Boards, Pair }
 import ./chest { Chest }
@@ -22,6 +22,8 @@ pub fn cys_link() -> Text {
 
 // These aren't on the shelf. Their 36 squares are only the best known, until a longer search.
 pub fn unsettled() -> Pair { pair_from("###./.###", "##../.##./..##") }
+
+pub fn at(since_the_epoch: Duration) -> Moment { Moment.epoch() + since_the_epoch }
 
 pub fn left_open(boards: Boards) -> Progress {
   Progress { latest: boards.layout(), best: boards.layout() }

@@ -1,8 +1,11 @@
-import test_tabs { BrowserTab, css, wait }
+import test_tabs { css, wait }
 import ./boards { Layout }
 import ./cell { Cell, from_sketch }
-import ./pictures { tiles_of }
-import ./playing { drawn, is_chest_open, keys, open_first_chest, open_page, open_with_save }
+import ./pictures { six_squares, tiles_of }
+import ./playing {
+  drawn, is_chest_open, keys, open_first_chest, open_page, open_with_save, reload, tallies,
+  your_best,
+}
 import ./samples { save_of }
 
 with test_tabs
@@ -13,9 +16,8 @@ test "each chest keeps its own tiles through a reload" {
   open_first_chest(tab)
   tab.click("Chest 2, Block and Boot")
   keys(tab, :right, "enter")
-  tab.reload()
-  wait(1s)
-  expect tab.texts(css(".tally")) == ["0 tiles", "1 tile"]
+  reload(tab)
+  expect tallies(tab) == ["0 tiles", "1 tile"]
   tab.back()
   expect is_chest_open(tab)
 }
@@ -29,7 +31,7 @@ test "saved tiles that overlap, or lie far off the board, don't open the chest" 
   }
 
   tab = open_with_save("1", save_of([("1", Progress { latest: layout, best: layout })]))
-  expect tab.texts(css(".tally")) == ["2 tiles", "1 tile"] and not is_chest_open(tab)
+  expect tallies(tab) == ["2 tiles", "1 tile"] and not is_chest_open(tab)
 }
 
 test "the chest still opens when nothing can be saved" {
@@ -38,8 +40,6 @@ test "the chest still opens when nothing can be saved" {
   open_first_chest(tab)
   expect is_chest_open(tab)
 }
-
-fn your_best(tab: BrowserTab) -> List<Text> { tab.texts(css(".your-best")) }
 
 test "the best match outlasts a larger one, Clear, another chest and a reload" {
   set_time_limit(2m)
@@ -51,8 +51,7 @@ test "the best match outlasts a larger one, Clear, another chest and a reload" {
   keys(tab, :left, "enter")
   expect your_best(tab).is_empty()
   tab.back()
-  tab.reload()
-  wait(1s)
+  reload(tab)
   expect your_best(tab) == ["Your best: 6 squares"] and tab.count(css(".placed")) == 0
   tab.click("Put it back")
   expect drawn(tab, ".side-right .placed .stud") == from_sketch("////...###/...###")
@@ -63,8 +62,7 @@ test "a match that's undone at once is still the best" {
   tab = open_page("/")
   open_first_chest(tab)
   for _ in 0..4 { tab.click("Undo") }
-  tab.reload()
-  wait(1s)
+  reload(tab)
   expect your_best(tab) == ["Your best: 6 squares"] and tab.count(css(".placed")) == 0
 }
 
@@ -77,14 +75,13 @@ test "a tab that hasn't heard of another's best match doesn't save over it" {
   late.store(:local, "progress", theirs, is_heard: false)
   keys(late, :left, "enter")
   late.visit("/#1")
-  late.reload()
-  wait(1s)
+  reload(late)
   expect your_best(late) == ["Your best: 6 squares"]
 }
 
 test "a saved match becomes the best again if that part of the save is damaged" {
   set_time_limit(2m)
-  latest = Layout { left: tiles_of("aaa/bbb"), right: tiles_of("aab/abb") }
+  latest = six_squares().layout()
   tab = open_with_save("1", save_of([("1", Progress { latest })]))
   expect is_chest_open(tab) and your_best(tab) == ["Your best: 6 squares"]
 }
@@ -104,8 +101,7 @@ test "a match that was made while storage was full is saved once there's room" {
   tab.click("Clear")
   tab.set_storage_full(false)
   keys(tab, :left, "enter")
-  tab.reload()
-  wait(1s)
+  reload(tab)
   expect your_best(tab) == ["Your best: 6 squares"]
 }
 
@@ -115,9 +111,8 @@ test "a move in a tab that was left open keeps the tiles that another tab has la
   keys(late, :left, "enter down enter down enter")
   late.close()
   keys(early, :right, "enter")
-  early.reload()
-  wait(1s)
-  expect early.texts(css(".tally")) == ["3 tiles", "1 tile"]
+  reload(early)
+  expect tallies(early) == ["3 tiles", "1 tile"]
 }
 
 test "a tab saves again once there's room, though another tab has saved first" {
@@ -132,11 +127,10 @@ test "a tab saves again once there's room, though another tab has saved first" {
   first.click("Clear")
   open_first_chest(first)
   expect not first.has_text(css("body"), "couldn't be saved")
-  first.reload()
-  wait(1s)
+  reload(first)
   expect is_chest_open(first) and first.is_visible("Chest 1, Stick and Corner, gold ribbon")
   first.visit("/#2")
-  expect first.texts(css(".tally")) == ["1 tile", "0 tiles"]
+  expect tallies(first) == ["1 tile", "0 tiles"]
 }
 
 test "of two tabs' moves in one chest, the later's tiles stand, with the smaller best" {
@@ -147,11 +141,10 @@ test "of two tabs' moves in one chest, the later's tiles stand, with the smaller
   first.set_storage_full(false)
   keys(second, :right, "enter")
   wait(1s)
-  expect first.texts(css(".tally")) == ["0 tiles", "1 tile"]
+  expect tallies(first) == ["0 tiles", "1 tile"]
   first.visit("/#2")
   keys(first, :left, "enter")
-  second.reload()
-  wait(1s)
-  expect second.texts(css(".tally")) == ["0 tiles", "1 tile"]
+  reload(second)
+  expect tallies(second) == ["0 tiles", "1 tile"]
   expect your_best(second) == ["Your best: 6 squares"]
 }

@@ -1,6 +1,6 @@
 import test_tabs { css, open_tab, wait }
 import ./cell { from_sketch }
-import ./playing { drawn, keys, open_page }
+import ./playing { drawn, keys, open_page, reload }
 
 with test_tabs
 
@@ -38,7 +38,6 @@ test "chest 12 is proven smallest without a press, and lists no rainbow" {
     expect tab.texts(css(".result")) == ["Our match: 30 squares, proven smallest"]
     expect tab.texts(css(".prizes li")) == ["Gold 30 squares", "Silver up to 60", "Bronze any size"]
     expect not tab.is_visible("Search for a smaller one")
-    tab.reload()
-    wait(1s)
+    reload(tab)
   }
 }

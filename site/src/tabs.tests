@@ -3,7 +3,7 @@ import random
 import test_tabs { BrowserTab, css, wait }
 import ./boards { Side }
 import ./cell { Cell }
-import ./playing { drawn, keys, open_first_chest, open_page }
+import ./playing { drawn, keys, open_first_chest, open_page, reload }
 
 with test_tabs
 
@@ -56,8 +56,7 @@ test "whatever one tab does, the other shows the same tiles, and a reload does t
   }
 
   last = tiles_in(first)
-  first.reload()
-  wait(1s)
+  reload(first)
   expect tiles_in(first) == last
 }
 

@@ -4,7 +4,7 @@ import ./cell { from_sketch }
 import ./letter { Letter }
 import ./link { pack }
 import ./pictures { pair_from }
-import ./playing { drawn, is_chest_open, keys, open_first_chest, open_page, status_of }
+import ./playing { drawn, is_chest_open, keys, open_first_chest, open_page, reload, status_of }
 
 with test_tabs
 
@@ -180,8 +180,7 @@ test "the workshop and a link give one result, whichever lock is which" {
   tab = open_page("/#workshop")
   drawings = workbench.Workpiece { left: from_sketch(left), right: from_sketch(right) }
   tab.store(:session, "workpiece", json.encode(drawings))
-  tab.reload()
-  wait(1s)
+  reload(tab)
   expect tab.texts(css(".result")) == ["Our match: {result}"]
   tab.visit("/#{pack(pair_from(left, right), Letter { from: "", message: "Hi" })}")
   expect tab.texts(css(".result")) == ["Our match: {result}"] and tab.count(css(".board")) == 2
