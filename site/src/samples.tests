@@ -5,7 +5,7 @@ import ./chest { Chest }
 import ./letter { Letter }
 import ./link { pack }
 import ./offer { find_offer }
-import ./pictures { pair_from, pair_of }
+import ./pictures { pair_from, pair_of, twelve_squares }
 import ./progress { Progress }
 
 pub fn link_to(pair: Pair) -> Text { pack(pair, Letter { from: "Ada", message: "Tea at four?" }) }
@@ -36,3 +36,15 @@ pub fn solved(chest: Chest) -> Progress {
 
 // The text that's stored under "progress" for these chests' ids, in this order.
 pub fn save_of(entries: [(Text, Progress)]) -> Text { json.encode(Map.of(entries, entry => entry)) }
+
+// Its sender's name is as wide as a name can be.
+pub fn wide_reply(number: Int) -> Text {
+  letter = Letter { from: "W".repeat(24), message: "Number {number}" }
+  pack(pair_of(:stick, :corner), letter, best: twelve_squares())
+}
+
+// Each has been won with silver.
+pub fn wide_replies(count: Int) -> Text {
+  won = Progress { best: twelve_squares().layout() }
+  save_of(List.filled_by(count, number => (wide_reply(number), won)))
+}
