@@ -1,7 +1,11 @@
 import test_tabs { css }
 import ./cell { from_sketch }
 import ./paths { body_path, border_path }
-import ./playing { point, drawn, is_chest_open, keys, open_page, open_first_chest, status_of }
+import ./pictures { pair_of }
+import ./playing {
+  drawn, go_to, is_chest_open, keys, open_first_chest, open_page, point, status_of,
+}
+import ./samples { adas_link, link_to }
 
 with test_tabs
 
@@ -85,4 +89,24 @@ test "on a phone, the notice of a failed save doesn't cover the bar" {
   keys(tab, :left, "enter")
   notice = tab.bounding_box("Dismiss")
   expect notice.y >= 0.0 and not notice.overlaps(tab.bounding_box(css(".bar")))
+}
+
+test "the notice of a failed save is at the top only while a chest is being played" {
+  set_time_limit(2m)
+  tab = open_page("/#{adas_link()}")
+  tab.resize(390, 844)
+  tab.set_storage_full(true)
+  keys(tab, :left, "enter")
+  jammed = link_to(pair_of(:block, :star))
+  for (fragment, is_at_the_top) in [
+    (adas_link(), true),
+    ("friends", false),
+    ("workshop", false),
+    ("2", true),
+    (jammed, false),
+  ] {
+    go_to(tab, fragment)
+    expect tab.has_text(css("#notices"), "couldn't be saved")
+    expect (fragment, tab.bounding_box(css("#notices")).y < 422.0) == (fragment, is_at_the_top)
+  }
 }

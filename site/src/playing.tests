@@ -108,6 +108,9 @@ pub fn your_best(tab: BrowserTab) -> List<Text> { tab.texts(css(".your-best")) }
 
 pub fn status_of(tab: BrowserTab) -> Text { tab.texts(css(".bar [role=status]")).join("") }
 
+// What the bar offers after Undo, Redo and Clear.
+pub fn next_steps(tab: BrowserTab) -> List<Text> { tab.texts(css(".tools > *"))[3..] }
+
 pub fn is_warned(tab: BrowserTab) -> Bool {
   tab.is_visible("Some of your saved progress couldn't be read.")
 }

@@ -4,8 +4,8 @@ import ./letter { Letter }
 import ./link { pack }
 import ./pictures { pair_of, six_squares, twelve_squares }
 import ./playing {
-  click_cell, go_to, is_chest_open, keys, open_first_chest, open_page, open_with_save, reload,
-  tallies,
+  click_cell, go_to, is_chest_open, is_warned, keys, open_first_chest, open_page, open_with_save,
+  reload, tallies,
 }
 import ./samples { adas_link, left_open, link_from, save_of }
 
@@ -181,4 +181,31 @@ test "after a row, a press elsewhere counts at once, and quick ones in its spot 
     expect tallies(tab) == ["{count} tiles", "2 tiles"]
     wait(150ms)
   }
+}
+
+test "a double click on Dismiss stays in its chest, and a press a second later counts" {
+  set_time_limit(2m)
+  tab = open_with_save("1", `{"2":7}`)
+  tab.resize(1400, 900)
+  tab.hover("Dismiss")
+  press_twice(tab, 150ms)
+  expect not is_warned(tab) and tab.address() == "/#1" and tallies(tab) == ["0 tiles", "0 tiles"]
+
+  // The shelf has moved up into the warning's place.
+  wait(1s)
+  tab.pointer_down()
+  tab.pointer_up()
+  expect tab.address() == "/#12"
+}
+
+test "a second press is dropped only if it's near the first, and a finger may stray further" {
+  set_time_limit(5m)
+  (is_phone, stray, sticks) =
+    each((false, 8.0, 2), (false, 14.0, 3), (true, 40.0, 2), (true, 60.0, 3))
+  tab = open_four_rows(is_phone)
+  place = tab.bounding_box(css("main li:nth-child(3) .sender"))
+  press_at(tab, place, is_phone)
+  wait(150ms)
+  press_at(tab, BoundingBox { ..place, x: place.x + stray }, is_phone)
+  expect tallies(tab) == ["{sticks} tiles", "2 tiles"]
 }

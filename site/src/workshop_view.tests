@@ -185,3 +185,16 @@ test "the workshop and a link give one result, whichever lock is which" {
   tab.visit("/#{pack(pair_from(left, right), Letter { from: "", message: "Hi" })}")
   expect tab.texts(css(".result")) == ["Our match: {result}"] and tab.count(css(".board")) == 2
 }
+
+test "Peek shows the page's match, and gets the focus back however that's closed" {
+  set_time_limit(2m)
+  tab = open_page("/#workshop")
+  expect tab.texts(css(".name")) == ["Mitten", "Swan"]
+  tab.click("Peek")
+  expect tab.name_of(css("dialog")) == "The match that we found"
+  expect tab.texts(css("dialog h2")) == ["The match that we found"]
+  expect tab.name_of(css("dialog [role=img]")) == "One outline of 10 squares, tiled in two ways"
+  for side in ["left", "right"] { expect tab.count(css("dialog .side-{side} .face")) == 2 }
+  if each(true, false) { tab.press("escape") } else { tab.click("Close") }
+  expect tab.count(css("dialog")) == 0 and tab.is_focused("Peek")
+}

@@ -3,7 +3,9 @@ import test_tabs { BrowserTab, css }
 import ./letter { Letter }
 import ./link { pack, unpack }
 import ./pictures { pair_of }
-import ./playing { copy_link, go_to, open_first_chest, open_page, reload, win_with_twelve }
+import ./playing {
+  copy_link, go_to, next_steps, open_first_chest, open_page, reload, win_with_twelve,
+}
 import ./samples { adas_link }
 
 with test_tabs
@@ -15,19 +17,17 @@ fn workshop(tab: BrowserTab) -> List<Text> {
 
 fn carried_area(link: Str) -> Int? { unpack(link)?.carried?.boards.area() }
 
-fn last_tools(tab: BrowserTab) -> List<Text> { tab.texts(css(".tools > *"))[3..] }
-
 test "a reply outlasts a reload, disturbs no other chest, and carries the latest best" {
   set_time_limit(3m)
   tab = open_page("/#workshop")
   tab.click("Cup for the right lock")
   tab.type("Your message", "For Di")
   go_to(tab, adas_link())
-  expect last_tools(tab) == ["Hint"]
+  expect next_steps(tab) == ["Hint"]
   win_with_twelve(tab)
-  expect last_tools(tab) == ["Write back"]
+  expect next_steps(tab) == ["Write back"]
   tab.click("Clear")
-  expect last_tools(tab) == ["Hint", "Write back"]
+  expect next_steps(tab) == ["Hint", "Write back"]
   tab.press_in("Write back", "enter")
   expect workshop(tab) == ["Write back to Ada", "Stick", "Corner", "", ""]
   expect tab.has_text(css("hgroup"), "carries your best match")
@@ -94,7 +94,7 @@ test "there's no writing back to the shelf, to a trial, or without a match" {
   for (fragment, tool) in [("1", "Next chest"), ("try-{adas_link()}", "Send one")] {
     go_to(tab, fragment)
     open_first_chest(tab)
-    expect last_tools(tab) == [tool]
+    expect next_steps(tab) == [tool]
   }
 
   go_to(tab, "write-back-1")
