@@ -10,6 +10,7 @@ import ./play_view { Play }
 import ./route { route_for }
 import ./saves
 import ./shelf_view { Shelf }
+import ./warning
 import ./workbench
 import ./workshop_view { Workshop }
 
@@ -46,7 +47,7 @@ view Screen() {
         <Icon name={icons.gift}/><span class="wide-only">"Lock a message"</span>
       </a>
     </header>
-    if saves.warns_of_damage {
+    if warning.is_showing {
       <div class="alert warning" role="alert">
         <span>"Some of your saved progress couldn't be read."</span>
         <button on.click={saves.dismiss_warning()}>"Dismiss"</button>

@@ -6,6 +6,7 @@ import ./playing {
   drawn, is_chest_open, keys, open_first_chest, open_page, open_with_save, reload, tallies,
   your_best,
 }
+import ./progress { Progress }
 import ./samples { save_of }
 
 with test_tabs
