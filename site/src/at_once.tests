@@ -16,8 +16,8 @@ fn three_chests() -> Text {
   (stick, time) = (sticks_and_corners("aaa", ""), Moment.from_seconds(1_790_000_000))
   save_of([
     ("1", left_open(six_squares())),
-    (link_from("Ada"), Progress { latest: stick.layout(), listing: opening(time) }),
-    (link_from("Bo"), Progress { listing: removal(time) }),
+    (link_from("Ada"), Progress { latest: stick.layout(), recorded_listing: opening(time) }),
+    (link_from("Bo"), Progress { recorded_listing: removal(time) }),
   ])
 }
 

@@ -21,5 +21,5 @@ fn newest_first(chests: Map<Text, Progress>) -> List<Text> {
 }
 
 fn arrival(chests: Map<Text, Progress>, id: Str) -> Moment? {
-  (try chests.get(id)).in_the_list().arrived_at
+  (try chests.get(id)).listing().arrived_at
 }

@@ -39,19 +39,23 @@ test "two tabs end up with one list, whichever of their saves fail" (
   steps: List<(Deed, Friend, Bool, Bool)>,
 ) {
   var tabs = [Ledger(Map()), Ledger(Map())], saved = Map<Text, Progress>(), names = List<Text>()
+  var seen = [Map<Text, Progress>(), Map<Text, Progress>()]
   for i, (deed, friend, is_first, has_room) in steps {
-    edit tab = tabs[if is_first { 0 } else { 1 }]
-    tab.catch_up(saved)
+    number = if is_first { 0 } else { 1 }
+    edit tab = tabs[number]
+    tab.catch_up(seen[number], saved)
     carry_out(edit tab, deed, friend, at(1s * (i + 1)))
     follow(edit names, deed, friend)
     if has_room {
       saved = tab.chests
       tab = Ledger(saved)
     }
+
+    seen[number] = saved
   }
 
-  for edit tab in tabs {
-    tab.catch_up(saved)
+  for number, edit tab in tabs {
+    tab.catch_up(seen[number], saved)
     saved = tab.chests
   }
 
@@ -68,17 +72,18 @@ test "a chest that two tabs have opened keeps its first place" {
   carry_out(edit full, :open, :cy, at(1s))
   carry_out(edit other, :open, :ada, at(2s))
   carry_out(edit other, :open, :cy, at(3s))
-  full.catch_up(other.chests)
+  full.catch_up(Map(), other.chests)
   expect senders(full) == ["ada", "cy"]
 }
 
 test "an unsaved arrival or removal takes no tile from another tab, though its clock is behind" {
   var other = Ledger(Map())
   carry_out(edit other, :play, :ada, at(9s))
-  var full = Ledger(other.chests)
+  seen = copy other.chests
+  var full = Ledger(seen)
   carry_out(edit full, each(Deed.open, Deed.remove), :ada, at(10s))
   other.record(link_from("ada"), six_squares(), at(2s))
-  full.catch_up(other.chests)
+  full.catch_up(seen, other.chests)
   progress = full.progress(link_from("ada"))
   expect [progress.latest, progress.best] == [six_squares().layout(), six_squares().layout()]
 }

@@ -12,6 +12,11 @@ pub data Listing {
 
 Listing is Json { is_saved = true }
 
+pub const never_opened = Listing {}
+
+// A chest that was saved before there was a list is listed, as having come before any other.
+pub const older_than_the_list = opening(Moment.epoch())
+
 pub fn opening(time: Moment) -> Listing { Listing { arrived_at: time, opened_at: time } }
 
 pub fn removal(time: Moment) -> Listing { Listing { removed_at: time } }
@@ -54,5 +59,5 @@ pub proof fn the_latest_change_stands(listing: Listing, now: Moment) {
 
   // Coming back doesn't move a row, and any other opening is a new arrival.
   claim listing.joined_with(opening(now)).arrived_at
-    == (listing.joined_with(Listing {}).arrived_at else now)
+    == (listing.joined_with(never_opened).arrived_at else now)
 }

@@ -2,28 +2,28 @@
 // save can't open a chest or win a ribbon.
 import json { Json }
 import ./boards { Boards, Layout, Pair }
-import ./listing { Listing, opening }
+import ./listing { Listing, never_opened, older_than_the_list }
 
-// Older saves don't say when the latest move was made, and have no listing.
+// Older saves don't say when the latest move was made, and record no listing. Every chest has one
+// all the same, which `listing()` gives.
 pub data Progress {
   latest: Layout = Layout {},
   best: Layout = Layout {},
   moved_at: Moment? = none,
-  listing: Listing? = none,
+  recorded_listing: Listing? = none,
 }
 
-Progress is Json
+Progress is Json { recorded_listing as "listing" }
 
 // A chest that hasn't been saved yet isn't listed until its link is opened.
-pub const unplayed = Progress { listing: Listing {} }
+pub const unplayed = Progress { recorded_listing: never_opened }
 
-// A chest that was saved before there was a list counts as having come before any other.
-pub fn Progress.in_the_list(self) -> Listing { @listing else opening(Moment.epoch()) }
+pub fn Progress.listing(self) -> Listing { @recorded_listing else older_than_the_list }
 
 pub fn Progress.relisted(self, change: Listing) -> Progress {
   claim (result.latest, result.best, result.moved_at) == (@latest, @best, @moved_at)
 
-  Progress { ..self, listing: @in_the_list().joined_with(change) }
+  Progress { ..self, recorded_listing: @listing().joined_with(change) }
 }
 
 // Both maps go by the chest's id.
@@ -63,7 +63,7 @@ pub fn Progress.after(self, boards: Boards) -> Progress {
   spec is_new_best = boards.has_one_outline()
     and if before is some(best) { boards.area() < best.area() }
   claim result.best == if is_new_best { boards.layout() } else { @best }
-  claim result.listing == @listing
+  claim result.recorded_listing == @recorded_listing
 
   // Every tile comes back when the save is read.
   claim result.latest_boards(boards.pair()).layout() == boards.layout()

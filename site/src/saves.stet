@@ -17,7 +17,7 @@ pub fn best(chest: Chest) -> Boards? { @ledger.progress(chest.id).best_match(che
 
 pub fn from_friends() -> List<Chest> { listed_chests(@ledger.chests) }
 
-pub fn is_removed(chest: Chest) -> Bool { @ledger.progress(chest.id).in_the_list().is_removed() }
+pub fn is_removed(chest: Chest) -> Bool { @ledger.progress(chest.id).listing().is_removed() }
 
 pub fn record(chest: Chest, boards: Boards) {
   known = @ledger.progress(chest.id)
@@ -48,15 +48,15 @@ pub fn dismiss_warning() {
 }
 
 pub fn catch_up() {
-  has_changed = store.refresh()
-  if has_changed { @ledger.catch_up(store.chests) }
-  warning.follow_the_store(has_changed)
+  before_a_change = store.refresh()
+  if before_a_change is some(seen) { @ledger.catch_up(seen, store.chests) }
+  warning.follow_the_store(before_a_change is not none)
 }
 
 // Only saving everything tells the player that storage is full, or saves what was left unsaved
 // while it was.
 fn save_listing(id: Str) {
-  is_written = store.write_listing(id, @ledger.progress(id).in_the_list())
+  is_written = store.write_listing(id, @ledger.progress(id).listing())
   if is_written and not store.has_failed {
     @ledger = Ledger(store.chests)
   } else {

@@ -7,7 +7,7 @@ import ./playing {
   your_best,
 }
 import ./progress { Progress }
-import ./samples { save_of }
+import ./samples { at, left_open, save_of }
 
 with test_tabs
 
@@ -148,4 +148,16 @@ test "of two tabs' moves in one chest, the later's tiles stand, with the smaller
   reload(second)
   expect tallies(second) == ["0 tiles", "1 tile"]
   expect your_best(second) == ["Your best: 6 squares"]
+}
+
+test "an unsaved move outlasts the saved one before it, though the clock has been set back" {
+  set_time_limit(2m)
+  from_the_future = Progress { ..left_open(six_squares()), moved_at: at(24h * 36_500) }
+  tab = open_with_save("1", save_of([("1", from_the_future)]))
+  tab.set_storage_full(true)
+  tab.click("Clear")
+  tab.set_storage_full(false)
+  keys(open_page("/#2"), :left, "enter")
+  wait(1s)
+  expect tallies(tab) == ["0 tiles", "0 tiles"]
 }

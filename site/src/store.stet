@@ -41,17 +41,18 @@ fn first_snapshot() -> Snapshot {
   Snapshot { text, entries: read_entries(text, Map()), listings: read_listings() }
 }
 
-// Looks at storage again, and says whether anything has changed.
-pub fn refresh() -> Bool {
+// Looks at storage again. If anything has changed, this returns what `chests` was before.
+pub fn refresh() -> Map<Text, Progress>? {
   (text, listings) = (Storage.get(:local, key), read_listings())
-  if text == @snapshot.text and listings == @snapshot.listings { return false }
+  if text == @snapshot.text and listings == @snapshot.listings { return none }
+  before = copy @chests
   if text != @snapshot.text {
     @snapshot.entries = read_entries(text, @snapshot.entries.chests)
   }
 
   @snapshot.text = text
   @snapshot.listings = listings
-  true
+  before
 }
 
 fn read_entries(text: Str?, checked: Map<Text, Progress>) -> Reading {
