@@ -1,13 +1,13 @@
 import icons { Icon }
 import router
 import site
-import ./chest { Chest, shelf }
+import ./chest { Chest }
 import ./double_press { DoublePressGuard }
 import ./friends_view { Friends }
 import ./help_view { Help }
 import ./locksmith
 import ./play_view { Play }
-import ./route { route_for }
+import ./route { chest_address, friends_address, route_for, workshop_address }
 import ./saves
 import ./shelf_view { Shelf }
 import ./warning
@@ -30,7 +30,7 @@ with locksmith.Effort = locksmith.UsualEffort {}
 live route = route_for(router.fragment())
 
 view Page() {
-  <DoublePressGuard is_chest_showing={@route is :play(_) | :trial(_)}><Screen/></DoublePressGuard>
+  <DoublePressGuard is_chest_showing={@route is :play(_)}><Screen/></DoublePressGuard>
 }
 
 view Screen() {
@@ -40,10 +40,10 @@ view Screen() {
         <span class="side-left">"One Shape,"</span> " " <span class="side-right">"Two Locks"</span>
       </h1>
       <Help/>
-      <a class="button" href="#friends" aria-label="From friends">
+      <a class="button" href={friends_address} aria-label="From friends">
         <Icon name={icons.inbox}/><span class="wide-only">"From friends"</span>
       </a>
-      <a class="button primary" href="#workshop" aria-label="Lock a message">
+      <a class="button primary" href={workshop_address} aria-label="Lock a message">
         <Icon name={icons.gift}/><span class="wide-only">"Lock a message"</span>
       </a>
     </header>
@@ -55,8 +55,8 @@ view Screen() {
     }
     <Shelf route={@route}/>
     match @route {
-      :play(chest) => <Examined key={chest.id} chest={chest} is_from_friend={not shelf.has(chest)}/>
-      :trial(chest) => <Examined key={chest.id} chest={chest} is_from_friend={false}/>
+      // A trial has the same id as its link, but is another screen.
+      :play(chest) => <Examined key="{chest.origin.name} {chest.id}" chest={chest}/>
       :friends => <Friends/>
       :workshop => <Workshop key="own" answered={none}/>
       :write_back(chest) => <WriteBack chest={chest}/>
@@ -68,16 +68,16 @@ view Screen() {
 }
 
 // Wherever a chest came from, it can't be played until this page has found a match for it.
-view Examined(chest: Chest, is_from_friend: Bool) {
+view Examined(chest: Chest) {
   task examine { await locksmith.examine(chest.pair) }
 
   // The page keeps its place when only the # changes, and the chest's row may have been far down.
   task start_at_the_top {
-    if is_from_friend { Window.scroll("html", 0, 0) }
+    if chest.origin == :friend { Window.scroll("html", 0, 0) }
   }
 
   match locksmith.finding(chest.pair) {
-    :found(offer) => <Play chest={chest} offer={offer} is_from_friend={is_from_friend}/>
+    :found(offer) => <Play chest={chest} offer={offer}/>
     :pending => <Notice title="Trying the locks…">
       "The page is making sure that this chest can be opened."
     </Notice>
@@ -95,7 +95,7 @@ view WriteBack(chest: Chest) {
     <Workshop key={chest.id} answered={copy chest}/>
   } else {
     <Notice title="There's no match to send back yet">
-      <a href="#{chest.id}">"Open the chest from "<bdi>{chest.letter.sender()}</bdi></a>
+      <a href={chest_address(chest.id)}>"Open the chest from "<bdi>{chest.letter.sender()}</bdi></a>
       ", and then you can write back."
     </Notice>
   }

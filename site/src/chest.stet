@@ -4,8 +4,18 @@ import ./carried { Carried }
 import ./letter { Letter }
 import ./toy { Toy }
 
-// The id is what follows the # in the chest's address. Only a reply carries a match.
-pub data Chest { key id: Text, pair: Pair, letter: Letter, carried: Carried? = none }
+// A trial is the workshop's "Try it first". Only a friend's chest is listed, or can be answered.
+pub type Origin = shelf | friend | trial
+
+// The id is a number on the shelf, or else what follows the # in the chest's link. Only a reply
+// carries a match.
+pub data Chest {
+  key id: Text,
+  origin: Origin,
+  pair: Pair,
+  letter: Letter,
+  carried: Carried? = none,
+}
 
 pub const shelf: List<Chest> = [
   from_pip(
@@ -85,6 +95,7 @@ pub const shelf: List<Chest> = [
 fn from_pip(number: Int, left: Toy, right: Toy, message: Str) -> Chest {
   Chest {
     id: "{number}",
+    origin: :shelf,
     pair: Pair { left: left.shape(), right: right.shape() },
     letter: Letter { from: "Pip", message },
   }

@@ -4,6 +4,7 @@ import ./locksmith
 import ./pair_view { TwoTiles }
 import ./passage { Passage }
 import ./ribbon_view { EarnedRibbon }
+import ./route { chest_address }
 import ./saves
 import ./sieve { Searchable, Showing }
 import ./wording { squares, tally }
@@ -104,7 +105,7 @@ view Row(chest: Chest, showing: Showing, on.remove) {
   live best = saves.best(chest)
 
   <li hidden={showing == :hidden}>
-    <a href="#{chest.id}">
+    <a href={chest_address(chest.id)}>
       <b class="sender"><bdi>{chest.letter.subject()}</bdi></b>
       <span class="locks"><TwoTiles pair={chest.pair}/></span>
       <span class="best">

@@ -41,7 +41,7 @@ pub fn unpack(fragment: Str) -> Chest? {
   letter = Letter { from, message: lines[3..].join("\n") }
   if not letter.can_be_sent() { return none }
   carried = if match_bytes is some(tiles) { read_match(tiles) } else { none }
-  Chest { id: fragment, pair, letter, carried }
+  Chest { id: fragment, origin: :friend, pair, letter, carried }
 }
 
 // Doing this twice undoes it. The generator is written out, since old links have to keep working.

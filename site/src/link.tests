@@ -27,7 +27,7 @@ test "a link carries its locks and its letter" (left: Toy, right: Toy, name: Tex
   }
 
   id = pack(pair, letter)
-  expect unpack(id) == Chest { id, pair, letter }
+  expect unpack(id) == Chest { id, origin: :friend, pair, letter }
 }
 
 test "a link that's cut short or mistyped is refused" {
@@ -113,7 +113,8 @@ pub fn forged_replies() -> List<Text> {
 test "a link whose tiles aren't a match is an ordinary chest" {
   expect forged(write_match(twelve_squares().pair(), twelve_squares().layout())) == reply_sample
   for id in forged_replies() {
-    expect unpack(id) == Chest { id, pair: pair_of(:block, :boot), letter: from_bo }
+    expect unpack(id)
+      == Chest { id, origin: :friend, pair: pair_of(:block, :boot), letter: from_bo }
   }
 }
 

@@ -11,18 +11,19 @@ import ./prize_view { Prizes }
 import ./reply_view { FriendsResult }
 import ./ribbon { ribbon_for }
 import ./ribbon_view { Rosette }
+import ./route { chest_address, workshop_address, write_back_address }
 import ./saves
 import ./visits
 import ./wording { status }
 
-pub view Play(chest: Chest, offer: Offer, is_from_friend: Bool) {
+pub view Play(chest: Chest, offer: Offer) {
   var game = Game(saves.latest(chest))
   live saved = saves.latest(chest)
   live best = saves.best(chest)
 
   // Only opening its link again brings back a row that's been removed.
   task arrive {
-    run while is_from_friend
+    run while chest.origin == :friend
     restart on visits.repeats
 
     if not (saves.is_removed(chest) and visits.is_return()) { saves.open_link(chest) }
@@ -60,12 +61,7 @@ pub view Play(chest: Chest, offer: Offer, is_from_friend: Bool) {
     <div class="bar">
       <Tools game={edit @game}/>
       <p role="status">{status(@game, offer, @best, chest.carried)}</p>
-      <NextSteps
-        game={edit @game}
-        chest={chest}
-        offer={offer}
-        can_write_back={is_from_friend and @best is not none}
-      />
+      <NextSteps game={edit @game} chest={chest} offer={offer} is_unlocked={@best is not none}/>
     </div>
     <div class="prize">
       <Prizes offer={offer} best={@best} on.restore={@game.change_to(value)}/>
@@ -88,19 +84,21 @@ view Tools(edit game: Game) {
   </div>
 }
 
-view NextSteps(edit game: Game, chest: Chest, offer: Offer, can_write_back: Bool) {
+view NextSteps(edit game: Game, chest: Chest, offer: Offer, is_unlocked: Bool) {
+  can_write_back = chest.origin == :friend and is_unlocked
+
   <div class="tools next-steps">
     if not @game.boards.is_match() {
       <button on.click={@game.take_hint(offer.best)}>
         <Icon name={icons.lightbulb}/>"Hint"
       </button>
     } else if chest.next() is some(next) {
-      <a class="button primary" href="#{next.id}">"Next chest"</a>
+      <a class="button primary" href={chest_address(next.id)}>"Next chest"</a>
     } else if not can_write_back {
-      <a class="button primary" href="#workshop">"Send one"</a>
+      <a class="button primary" href={workshop_address}>"Send one"</a>
     }
     if can_write_back {
-      <a class="button primary" href="#write-back-{chest.id}">"Write back"</a>
+      <a class="button primary" href={write_back_address(chest.id)}>"Write back"</a>
     }
   </div>
 }

@@ -1,5 +1,4 @@
 import test_tabs { css }
-import ./chest { shelf }
 import ./playing {
   go_to, is_chest_open, next_steps, open_first_chest, open_page, open_with_save, rows, status_of,
   tallies,
@@ -7,6 +6,17 @@ import ./playing {
 import ./samples { adas_link, save_of, solved }
 
 with test_tabs
+
+fn route_at(address: Href) -> Route { route_for("{address}".strip_prefix("#") else "") }
+
+test "each address is read as it was meant, and a chest knows where it came from" {
+  ada = unpack(adas_link()) else panic("it was just packed")
+  expect (shelf[11].origin, ada.origin) == (:shelf, :friend)
+  for chest in [shelf[11], ada] { expect route_at(chest_address(chest.id)) == :play(chest) }
+  expect route_at(trial_address(ada.id)) == :play(Chest { ..ada, origin: :trial })
+  expect route_at(write_back_address(ada.id)) == :write_back(ada)
+  expect (route_at(friends_address), route_at(workshop_address)) == (:friends, :workshop)
+}
 
 test "a trial shares its tiles with its link, but only the link is listed and can be answered" {
   set_time_limit(2m)

@@ -2,7 +2,7 @@
 import json
 import ./boards { Layout, Side }
 import ./progress { Progress }
-import ./route { route_for }
+import ./route { chest_with }
 
 // It's damaged if anything in the text had to be left out.
 pub data Reading { chests: Map<Text, Progress> = Map(), is_damaged: Bool = false }
@@ -34,7 +34,7 @@ fn has_every_part(entry: json.Node) -> Bool {
 
 // Leaves out tiles that don't fit, and a best that isn't a match.
 fn within_the_rules(id: Str, progress: Progress) -> Progress {
-  :play(chest) = route_for(id) else return progress
+  chest = chest_with(id) else return progress
   Progress {
     ..progress,
     latest: progress.latest_boards(chest.pair).layout(),

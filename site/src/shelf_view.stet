@@ -4,7 +4,7 @@ import ./chest { Chest, shelf }
 import ./locksmith
 import ./ribbon { Ribbon, ribbon_for }
 import ./ribbon_view { Rosette }
-import ./route { Route }
+import ./route { Route, chest_address }
 import ./saves
 import ./tile_view { TileIcon }
 import ./toy { name_of }
@@ -38,7 +38,7 @@ view ShelfChest(chest: Chest, ribbon: Ribbon?, is_current: Bool) {
 
   <a
     id="chest-{chest.id}"
-    href="#{chest.id}"
+    href={chest_address(chest.id)}
     aria-label={label(chest, ribbon)}
     aria-current={if is_current { "page" }}
   >

@@ -9,6 +9,7 @@ import ./locksmith
 import ./cell { Cell }
 import ./picker_view { ShapePicker, shape_of }
 import ./prize_view { Peek, Result }
+import ./route { chest_address, trial_address }
 import ./saves
 import ./wording { squares }
 import ./workbench
@@ -135,7 +136,7 @@ view Sharing(pair: Pair?, letter: Letter, answered: Chest?) {
     // A tab that was frozen may not have heard of a better match.
     saves.catch_up()
     id = @fragment else return
-    is_copied = await Clipboard.write("{@page_address}#{id}")
+    is_copied = await Clipboard.write("{@page_address}{chest_address(id)}")
     @last_copy = (id, is_copied)
   }
 
@@ -144,8 +145,8 @@ view Sharing(pair: Pair?, letter: Letter, answered: Chest?) {
       "Copy the link"
     </button>
     if @fragment is some(id) {
-      <a class="button" href="#try-{id}">"Try it first"</a>
-      <input readonly aria-label="The link" value="{@page_address}#{id}"/>
+      <a class="button" href={trial_address(id)}>"Try it first"</a>
+      <input readonly aria-label="The link" value="{@page_address}{chest_address(id)}"/>
       <small role="status">{@notice}</small>
     } else {
       <small>
