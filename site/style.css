@@ -36,9 +36,6 @@ h1, h2, h3 { font-weight: 700; }
 .side-left { --tile: #f4694f; --tile-dark: #b43f2f; --tile-light: #ff957d; }
 .side-right { --tile: #22b2c2; --tile-dark: #127684; --tile-light: #6ad8e2; }
 
-/* A chest's bar is always at the foot of the window, so a notice there would hide Undo. */
-body:has(.bar) #notices { inset-block: 12px auto; }
-
 /* Here a chest is centered, so its buttons would shift if a match brought a scrollbar. */
 @media (width > 1060px) {
   :root { scrollbar-gutter: stable; }

@@ -1,3 +1,7 @@
+/* While a chest is being played its bar is at the foot of the window, where a notice would hide
+   Undo. Stet puts its notices just after the page. */
+.is-playing ~ :global(#notices) { inset-block: 12px auto; }
+
 .page {
   --page-edge: 12px;
   display: flex;

@@ -1,5 +1,4 @@
 import icons { Icon }
-import router
 import site
 import ./chest { Chest }
 import ./double_press { DoublePressGuard }
@@ -7,9 +6,10 @@ import ./friends_view { Friends }
 import ./help_view { Help }
 import ./locksmith
 import ./play_view { Play }
-import ./route { chest_address, friends_address, route_for, workshop_address }
+import ./route { chest_address, friends_address, workshop_address }
 import ./saves
 import ./shelf_view { Shelf }
+import ./visits
 import ./warning
 import ./workbench
 import ./workshop_view { Workshop }
@@ -27,10 +27,10 @@ const config = site.Config { base: "./" }
 
 with locksmith.Effort = locksmith.UsualEffort {}
 
-live route = route_for(router.fragment())
-
 view Page() {
-  <DoublePressGuard is_chest_showing={@route is :play(_)}><Screen/></DoublePressGuard>
+  live is_playing = visits.route is :play(chest) and locksmith.finding(chest.pair) is :found(_)
+
+  <DoublePressGuard class.is-playing={@is_playing}><Screen/></DoublePressGuard>
 }
 
 view Screen() {
@@ -53,8 +53,8 @@ view Screen() {
         <button on.click={saves.dismiss_warning()}>"Dismiss"</button>
       </div>
     }
-    <Shelf route={@route}/>
-    match @route {
+    <Shelf route={visits.route}/>
+    match visits.route {
       // A trial has the same id as its link, but is another screen.
       :play(chest) => <Examined key="{chest.origin.name} {chest.id}" chest={chest}/>
       :friends => <Friends/>

@@ -1,7 +1,7 @@
 // One board: what it shows, and how the pointer and the keys reach the game.
 import ./boards { Side }
 import ./cell { Cell, origin }
-import ./double_press { is_second_half }
+import ./double_press
 import ./game { Game, Spot }
 import ./paths { body_path, border_path, unit }
 import ./tile_view { Brick }
@@ -28,7 +28,7 @@ pub view Board(edit game: Game, side: Side) {
   }
 
   fn press(event: PointerEvent) {
-    if event.button != 0 or event.ctrl or @game.is_pressed() or is_second_half(event) { return }
+    if event.button != 0 or event.ctrl or @game.is_pressed() { return }
     @pointer = event.id
     follow(event)
     @game.press()
@@ -62,7 +62,7 @@ pub view Board(edit game: Game, side: Side) {
     tabindex="0"
     aria-label="{side.label} board"
     aria-description="Arrow keys move. Enter adds or takes back a {name_of(@game.boards.on(side).shape)} tile."
-    on.pointerdown={press(event)}
+    on.pointerdown={if double_press.admit(event) { press(event) }}
     on.pointermove={follow(event)}
     on.pointerup={release(event)}
     on.pointerleave={if not @game.is_pressed() { @game.leave(side) }}

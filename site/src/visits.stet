@@ -1,6 +1,9 @@
-// Tells a link that's being opened from one that the tab has only come back to.
+// Where the tab is, and whether it has opened that link or only come back to it.
 import browser
 import router
+import ./route { route_for }
+
+pub live route = route_for(router.fragment())
 
 // The router can't say this, since it takes a pasted link for a press of Back. It's none until
 // the first move after the page has loaded.
