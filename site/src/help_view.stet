@@ -3,8 +3,8 @@ import widgets/dialog
 import widgets/shortcuts
 import ./boards { Pair }
 import ./commands { commands }
+import ./match_view { MatchPicture }
 import ./offer { find_offer }
-import ./prize_view { MatchPicture }
 import ./toy { Toy }
 
 pub view Help() {

@@ -1,13 +1,10 @@
 // Chooses a lock's shape, from the toys or by drawing it square by square.
 import ./boards { Side }
-import ./cell { Cell, bounds, from_sketch, shifted }
+import ./cell { Cell, from_sketch }
+import ./drawing { Drawing, on_pad, shape_of }
 import ./shape { Flaw, Shape, max_span, max_squares, min_squares }
 import ./tile_view { TileIcon }
 import ./toy { Toy, name_of }
-
-// The squares that are pressed on a pad.
-pub type Drawing = List<Cell>
-  where it.all(cell => 0 <= cell.x < max_span and 0 <= cell.y < max_span)
 
 pub view ShapePicker(side: Side, edit cells: Drawing) {
   live shape = shape_of(@cells)
@@ -53,18 +50,6 @@ view Pad(edit cells: Drawing) {
       }
     }
   </div>
-}
-
-pub fn on_pad(toy: Toy) -> Drawing { centered(from_sketch(toy.sketch)) }
-
-// Slides a tile from the top left corner to the middle of the pad.
-pub fn centered(cells: [Cell]) -> Drawing {
-  box = bounds(cells)
-  shifted(cells, Cell { y: (max_span - box.height) / 2, x: (max_span - box.width) / 2 })
-}
-
-pub fn shape_of(cells: [Cell]) -> Shape? {
-  Shape(cells) catch _ { none }
 }
 
 fn describe(cells: [Cell]) -> Text {

@@ -1,15 +1,11 @@
 // The ribbons on offer, the page's own result, and the player's best.
-import widgets/dialog
-import ./boards { Boards, Side }
-import ./cell { bounds }
+import ./boards { Boards }
 import ./locksmith
 import ./offer { Offer }
-import ./paths { unit }
+import ./offer_view { Peek, Result }
 import ./ribbon { Ribbon, is_listed, ribbon_for, silver_limit }
 import ./ribbon_view { Rosette }
-import ./tile_view { Brick }
-import ./tiling { Tiling }
-import ./wording { squares, standing }
+import ./wording { squares }
 
 pub view Prizes(offer: Offer, best: Boards?, on.restore: Boards) {
   live earned = if best is some(boards) { ribbon_for(boards, offer) } else { none }
@@ -49,12 +45,6 @@ fn requirement(ribbon: Ribbon, offer: Offer) -> Text {
   }
 }
 
-pub view Result(offer: Offer) {
-  <span class="result">
-    "Our match: " <b>{squares(offer.best.area())}</b> ", {standing(offer)}"
-  </span>
-}
-
 type Attempt = untried | not_started | finished
 
 view LongerSearch(offer: Offer) {
@@ -81,40 +71,4 @@ view LongerSearch(offer: Offer) {
       <button class="link" on.click={search()}>"Search for a smaller one"</button>
     }
   </div>
-}
-
-pub view Peek(offer: Offer) {
-  var is_peeking = false
-
-  <button class="link" on.click={@is_peeking = true}>"Peek"</button>
-  if @is_peeking {
-    <dialog.Dialog aria-label="The match that we found" on.close={@is_peeking = false}>
-      <h2>"The match that we found"</h2>
-      <MatchPicture boards={offer.best}/>
-      <footer><button on.click={@is_peeking = false}>"Close"</button></footer>
-    </dialog.Dialog>
-  }
-}
-
-pub view MatchPicture(boards: Boards) {
-  <div
-    class="match-picture"
-    role="img"
-    aria-label="One outline of {squares(boards.area())}, tiled in two ways"
-  >
-    <TilingPicture tiling={boards.left} side={:left}/>
-    "="
-    <TilingPicture tiling={boards.right} side={:right}/>
-  </div>
-}
-
-view TilingPicture(tiling: Tiling, side: Side) {
-  box = bounds(tiling.covered)
-
-  <svg
-    class="side-{side.name}"
-    viewBox="{box.corner.x * unit} {box.corner.y * unit} {box.width * unit} {box.height * unit}"
-  >
-    for i, tile in tiling.tiles key i { <Brick tile={tile}/> }
-  </svg>
 }

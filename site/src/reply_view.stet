@@ -1,10 +1,9 @@
 // How a friend did on the chest that their reply answers.
-import widgets/dialog
 import ./carried { Carried }
 import ./letter { Letter }
 import ./locksmith
+import ./match_view { MatchDialog }
 import ./pair_view { TwoTiles }
-import ./prize_view { MatchPicture }
 import ./ribbon_view { EarnedRibbon }
 import ./wording { squares }
 
@@ -26,10 +25,8 @@ pub view FriendsResult(carried: Carried, letter: Letter, is_unlocked: Bool) {
     </div>
   </section>
   if is_unlocked and @is_looking {
-    <dialog.Dialog aria-label={@title} on.close={@is_looking = false}>
+    <MatchDialog boards={carried.boards} label={@title} on.close={@is_looking = false}>
       <h2>"How "<bdi>{letter.sender()}</bdi>" opened your chest"</h2>
-      <MatchPicture boards={carried.boards}/>
-      <footer><button on.click={@is_looking = false}>"Close"</button></footer>
-    </dialog.Dialog>
+    </MatchDialog>
   }
 }

@@ -3,7 +3,7 @@
 // find a message there.
 import json { Json }
 import ./chest { Chest }
-import ./picker_view { Drawing, centered, on_pad }
+import ./drawing { Drawing, centered, on_pad }
 
 // It's all just as it was entered, so it may not make a chest yet.
 pub data Workpiece { left: Drawing, right: Drawing, name: Text = "", message: Text = "" }

@@ -1,14 +1,15 @@
 // The screen where a message is locked for a friend.
 import browser
 import ./boards { Pair }
+import ./cell { Cell }
 import ./chest { Chest }
 import ./chest_view { ChestDrawing }
+import ./drawing { shape_of }
 import ./letter { Letter, max_message, max_name }
 import ./link { pack }
 import ./locksmith
-import ./cell { Cell }
-import ./picker_view { ShapePicker, shape_of }
-import ./prize_view { Peek, Result }
+import ./offer_view { Peek, Result }
+import ./picker_view { ShapePicker }
 import ./route { chest_address, trial_address }
 import ./saves
 import ./wording { squares }

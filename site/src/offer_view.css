@@ -1,0 +1,1 @@
+.link { font-size: inherit; }
