@@ -22,7 +22,7 @@ fn entry(from: Str, message: Str, boards: Boards) -> (Text, Progress) {
   (pack(boards.pair(), Letter { from, message }), left_open(boards))
 }
 
-// The ticket's four chests, oldest first, so the list has them the other way up.
+// Four chests that Bo has left open, oldest first, so the list has them the other way up.
 fn bos_chests() -> List<(Text, Progress)> {
   [
     entry("Ada", "Tea at four?", twelve_squares()),

@@ -8,7 +8,7 @@ pub type Finding = pending | found(Offer) | nothing
 // A pair is kept in its own order, so both ways round share one finding.
 pub type Findings { offers: Map<Pair, Offer>, jammed: Set<Pair> }
   // No pair is offered on the strength of another pair's match.
-  claim every pair, offer in @offers { offer.best.pair() == pair }
+  claim every pair, offer in @offers { offer.our_match.pair() == pair }
   // An offer is never withdrawn, and never gets larger or loses its proof.
   claim every method {
     every pair, before in old @offers {
@@ -24,14 +24,15 @@ pub type Findings { offers: Map<Pair, Offer>, jammed: Set<Pair> }
   }
 
 spec fn is_no_worse(now: Offer, before: Offer) -> Bool {
-  now.best.area() <= before.best.area() and if before.is_proven_smallest { now.is_proven_smallest }
+  now.our_match.area() <= before.our_match.area()
+    and if before.is_proven_smallest { now.is_proven_smallest }
 }
 
 pub fn Findings.new() -> Findings { Findings { offers: Map(), jammed: Set() } }
 
 pub fn Findings.about(self, pair: Pair) -> Finding {
   claim if result is :found(offer) {
-    offer.best.pair() == pair
+    offer.our_match.pair() == pair
       and @offers.get(pair.in_order()) is some(known)
       and offer == known.facing(pair)
   } else {
@@ -43,9 +44,9 @@ pub fn Findings.about(self, pair: Pair) -> Finding {
 }
 
 pub fn Findings.add_offer(edit self, offer: Offer) {
-  claim @offers.get(offer.best.pair().in_order()) is some(now) and is_no_worse(now, offer)
+  claim @offers.get(offer.our_match.pair().in_order()) is some(now) and is_no_worse(now, offer)
 
-  pair = offer.best.pair().in_order()
+  pair = offer.our_match.pair().in_order()
   found = offer.facing(pair)
   @offers[pair] = if @offers.get(pair) is some(known) { known.updated_by(found) } else { found }
 }

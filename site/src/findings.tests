@@ -19,6 +19,6 @@ test "a finding is only about its own pair, with the locks either way round" {
   expect findings.about(pair_of(:block, :star)) == :nothing
   expect findings.about(pair_of(:star, :block)) == :nothing
   expect findings.about(pair_of(:corner, :stick)) is :found(offer)
-    and offer.best.pair() == pair_of(:corner, :stick)
+    and offer.our_match.pair() == pair_of(:corner, :stick)
   expect findings.about(pair_of(:block, :corner)) == :pending
 }

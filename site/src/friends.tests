@@ -18,7 +18,8 @@ fn carry_out(edit ledger: Ledger, deed: Deed, friend: Friend, now: Moment) {
   }
 }
 
-// The ticket's rules, on a plain list of names.
+// The list's rules, on a plain list of names: a new arrival goes first, coming back moves nothing,
+// and only a removal takes a name off.
 fn follow(edit names: List<Text>, deed: Deed, friend: Friend) {
   if deed == :remove { names.retain(name => name != friend.name) }
   if deed == :open and not names.has(friend.name) { names.insert(0, friend.name) }

@@ -16,7 +16,7 @@ pub view Friends() {
   var text = ""
   live chests = saves.from_friends()
   live unlocked = @chests.filter(chest => saves.best(chest) is not none)
-  live opened = @unlocked.map(chest => chest.pair)
+  live unlocked_pairs = @unlocked.map(chest => chest.pair)
   live typed = Passage(@text)
   live searchables = @chests.map(chest => Searchable(chest, @unlocked.has(chest)))
   live showings = @searchables.map(searchable => searchable.showing(@typed))
@@ -24,9 +24,9 @@ pub view Friends() {
 
   // A search can take seconds, so the rows don't wait for their ribbons.
   task find_ribbons {
-    restart on @opened
+    restart on @unlocked_pairs
 
-    for pair in @opened {
+    for pair in @unlocked_pairs {
       if locksmith.finding(pair) is not :pending { continue }
 
       // With no worker the search holds up the page, so it's drawn first.

@@ -39,7 +39,7 @@ test "each drawable tile can be laid in every pose, in every corner" {
 test "a player can lay the page's match for each drawable tile, and only its last tile opens it" {
   for drawing in drawable_tiles() {
     pair = Pair { left: Toy.corner.shape(), right: Shape(drawing) }
-    goal = (find_offer(pair) else panic("corners have a match with every tile")).best
+    goal = (find_offer(pair) else panic("corners have a match with every tile")).our_match
     var game = Game(Boards(pair))
     for side in Side.all {
       for tile in goal.on(side).tiles {

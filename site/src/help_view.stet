@@ -30,7 +30,7 @@ view Rules() {
     "Invent one outline that can be filled with either lock's tile, and build it in the same place on both boards. It may have holes."
   </p>
   if @example is some(offer) {
-    <div class="example"><MatchPicture boards={offer.best}/></div>
+    <div class="example"><MatchPicture boards={offer.our_match}/></div>
   }
   <ul>
     <li>

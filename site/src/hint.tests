@@ -18,22 +18,24 @@ test "a hint follows the player's tiles, wherever and however they lie" {
 
 test "hints lay half of each side, and no more" {
   offer = find_offer(pair_of(:stick, :stairs)) else panic("they have a match")
-  var boards = Boards(offer.best.pair())
-  while hint_for(boards, offer.best) is :add(side, tile) { expect boards.on(side).place(tile) }
+  var boards = Boards(offer.our_match.pair())
+  while hint_for(boards, offer.our_match) is :add(side, tile) { expect boards.on(side).place(tile) }
   expect (boards.left.tiles.size, boards.right.tiles.size) == (5, 3)
-  expect hint_for(boards, offer.best) == :on_track
+  expect hint_for(boards, offer.our_match) == :on_track
 }
 
 test "hints alone never open a chest, whatever tile was drawn" {
   for drawing in drawable_tiles() {
     offer = find_offer(Pair { left: Shape(drawing), right: Toy.corner.shape() })
       else panic("they have a match")
-    var boards = Boards(offer.best.pair())
-    while hint_for(boards, offer.best) is :add(side, tile) {
+    var boards = Boards(offer.our_match.pair())
+    while hint_for(boards, offer.our_match) is :add(side, tile) {
       expect boards.on(side).place(tile) and not boards.is_match()
     }
 
-    expect Side.all.all(side => boards.on(side).tiles.size == offer.best.on(side).tiles.size / 2)
+    expect Side.all.all(
+      side => boards.on(side).tiles.size == offer.our_match.on(side).tiles.size / 2
+    )
   }
 }
 

@@ -21,7 +21,7 @@ LessEffort is Effort {
 fn beatable() -> Pair { pair_from("##../.###/...#", "##../.##./..##") }
 
 fn match_of(pair: Pair, full_steps: Int = quick_steps) -> Boards {
-  (find_offer(pair, full_steps: full_steps) else panic("they have a match")).best
+  (find_offer(pair, full_steps: full_steps) else panic("they have a match")).our_match
 }
 
 fn open_solved(latest: Boards, best: Boards) -> BrowserTab {

@@ -15,21 +15,22 @@ const narrow_steps_per_try = 20_000
 
 // Ribbons go by `first_area`, which is what the pair's first search found.
 pub type Offer {
-  pub readonly best: Boards,
+  pub readonly our_match: Boards,
   pub readonly is_proven_smallest: Bool,
   pub readonly first_area: Int,
 }
-  claim @best.has_one_outline() and @best.area() <= @first_area
-  claim if @is_proven_smallest { @best.pair().needs_at_least(@best.area()) }
+  claim @our_match.has_one_outline() and @our_match.area() <= @first_area
+  claim if @is_proven_smallest { @our_match.pair().needs_at_least(@our_match.area()) }
 
 pub fn Offer.is_as_good_as(self, other: Offer) -> Bool {
-  @best.area() <= other.best.area() and (@is_proven_smallest or not other.is_proven_smallest)
+  @our_match.area() <= other.our_match.area()
+    and (@is_proven_smallest or not other.is_proven_smallest)
 }
 
 // Takes a later search's match and label, if they're better.
 pub fn Offer.updated_by(self, later: Offer) -> Offer {
-  proved require later.best.pair() == @best.pair()
-  claim result.best.pair() == @best.pair() and result.first_area == @first_area
+  proved require later.our_match.pair() == @our_match.pair()
+  claim result.our_match.pair() == @our_match.pair() and result.first_area == @first_area
   claim result.is_as_good_as(self) and result.is_as_good_as(later)
 
   if @is_as_good_as(later) { self } else { Offer { ..later, first_area: @first_area } }
@@ -37,25 +38,28 @@ pub fn Offer.updated_by(self, later: Offer) -> Offer {
 
 // All that the player is told of an offer.
 pub spec fn Offer.verdict(self) -> (Int, Bool, Int) {
-  (@best.area(), @is_proven_smallest, @first_area)
+  (@our_match.area(), @is_proven_smallest, @first_area)
 }
 
 // The same offer, with its locks in the pair's order.
 pub fn Offer.facing(self, pair: Pair) -> Offer {
-  proved require pair == @best.pair() or pair == @best.pair().swapped()
-  claim result.best.pair() == pair and result.verdict() == @verdict()
+  proved require pair == @our_match.pair() or pair == @our_match.pair().swapped()
+  claim result.our_match.pair() == pair and result.verdict() == @verdict()
 
-  if pair == @best.pair() { return self }
-  proof sides_have_one_area(@best)
-  proof if @is_proven_smallest { swapping_keeps_the_least_area(@best.pair(), @best.area()) }
-  Offer { ..self, best: @best.swapped() }
+  if pair == @our_match.pair() { return self }
+  proof sides_have_one_area(@our_match)
+  proof if @is_proven_smallest {
+    swapping_keeps_the_least_area(@our_match.pair(), @our_match.area())
+  }
+
+  Offer { ..self, our_match: @our_match.swapped() }
 }
 
 // A search begins with the left lock, and may fall short one way round but not the other. So it
 // tries both, in an order that doesn't depend on which lock is which.
 pub fn find_offer(pair: Pair, full_steps: Int = quick_steps) -> Offer? {
   claim if result is some(offer) {
-    offer.best.pair() == pair and offer.first_area == offer.best.area()
+    offer.our_match.pair() == pair and offer.first_area == offer.our_match.area()
   }
 
   first = pair.in_order()
@@ -73,7 +77,7 @@ pub proof fn is_found_either_way_round(pair: Pair, steps: Int) {
 // searches, and what it finds is merely the best known.
 fn find_from_the_left(pair: Pair, full_steps: Int) -> Offer? {
   claim if result is some(offer) {
-    offer.best.pair() == pair and offer.first_area == offer.best.area()
+    offer.our_match.pair() == pair and offer.first_area == offer.our_match.area()
   }
 
   var steps = full_steps
@@ -94,10 +98,11 @@ fn find_from_the_left(pair: Pair, full_steps: Int) -> Offer? {
 
 // Searches for much longer, which may find a smaller match or prove this one the smallest.
 pub fn Offer.improved(self, full_steps: Int = patient_steps) -> Offer {
-  claim result.best.pair() == @best.pair() and result.best.area() <= @best.area()
+  claim result.our_match.pair() == @our_match.pair()
+    and result.our_match.area() <= @our_match.area()
   claim result.first_area == @first_area
 
-  @updated_by(find_offer(@best.pair(), full_steps: full_steps) else return self)
+  @updated_by(find_offer(@our_match.pair(), full_steps: full_steps) else return self)
 }
 
 fn is_whole_tiles(pair: Pair, area: Int) -> Bool {
@@ -114,9 +119,13 @@ fn is_whole_tiles(pair: Pair, area: Int) -> Bool {
 fn checked(pair: Pair, layout: Layout, least_area: Int) -> Offer? {
   proved require pair.needs_at_least(least_area)
 
-  best = Boards(pair, layout: layout.centered())
-  if not best.is_match() { return none }
-  Offer { best, is_proven_smallest: best.area() <= least_area, first_area: best.area() }
+  our_match = Boards(pair, layout: layout.centered())
+  if not our_match.is_match() { return none }
+  Offer {
+    our_match,
+    is_proven_smallest: our_match.area() <= least_area,
+    first_area: our_match.area(),
+  }
 }
 
 fn narrow_search(pair: Pair, least_area: Int) -> Layout? {

@@ -5,7 +5,7 @@ import ./toy { Toy }
 
 fn verdict(left: Toy, right: Toy) -> (Int, Bool)? {
   offer = try find_offer(pair_of(left, right))
-  (offer.best.area(), offer.is_proven_smallest)
+  (offer.our_match.area(), offer.is_proven_smallest)
 }
 
 expect verdict(:stick, :corner) == (6, true)
@@ -25,22 +25,22 @@ test "a match is only the best known if a smaller area wasn't ruled out" {
 
 test "a longer search can prove what a quick one couldn't" {
   offer = find_offer(pair_of(:bracket, :stairs)) else panic("they have a match")
-  expect offer.best.area() == 30 and not offer.is_proven_smallest
+  expect offer.our_match.area() == 30 and not offer.is_proven_smallest
   improved = offer.improved()
-  expect improved.best.area() == 30 and improved.is_proven_smallest
+  expect improved.our_match.area() == 30 and improved.is_proven_smallest
 }
 
 test "a longer search that runs out of steps proves nothing" {
   set_time_limit(2m)
   offer = find_offer(pair_from("#####/.#...", "###./#.##")) else panic("they have a match")
   improved = offer.improved()
-  expect improved.best.area() == 36 and not improved.is_proven_smallest
+  expect improved.our_match.area() == 36 and not improved.is_proven_smallest
 }
 
 test "a second search that does worse leaves the offer as it was" {
   pair = pair_from("##../.###/...#", "##../.##./..##")
   offer = find_offer(pair) else panic("they have a match")
-  expect offer.best.area() == 18 and offer.improved(full_steps: 0) == offer
+  expect offer.our_match.area() == 18 and offer.improved(full_steps: 0) == offer
 }
 
 // The model works the other way round from the search. It lists every outline, and then tries to

@@ -5,7 +5,7 @@ import ./wording { squares, standing }
 
 pub view Result(offer: Offer) {
   <span class="result">
-    "Our match: " <b>{squares(offer.best.area())}</b> ", {standing(offer)}"
+    "Our match: " <b>{squares(offer.our_match.area())}</b> ", {standing(offer)}"
   </span>
 }
 
@@ -14,7 +14,11 @@ pub view Peek(offer: Offer) {
 
   <button class="link" on.click={@is_peeking = true}>"Peek"</button>
   if @is_peeking {
-    <MatchDialog boards={offer.best} label="The match that we found" on.close={@is_peeking = false}>
+    <MatchDialog
+      boards={offer.our_match}
+      label="The match that we found"
+      on.close={@is_peeking = false}
+    >
       <h2>"The match that we found"</h2>
     </MatchDialog>
   }

@@ -68,7 +68,7 @@ fn tidied(glyphs: [Glyph]) -> List<Glyph> {
 
 fn spelled(glyphs: [Glyph]) -> Text { glyphs.map(glyph => "{glyph.written}").join("") }
 
-// The ticket's rules, a glyph at a time.
+// A plain search, a glyph at a time. It marks the first place, and quotes twenty on each side.
 fn plainly_quoted(text: [Glyph], typed: [Glyph]) -> Text? {
   if typed.is_empty() { return none }
   for start in 0..=text.size - typed.size {

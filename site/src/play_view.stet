@@ -89,7 +89,7 @@ view NextSteps(edit game: Game, chest: Chest, offer: Offer, is_unlocked: Bool) {
 
   <div class="tools next-steps">
     if not @game.boards.is_match() {
-      <button on.click={@game.take_hint(offer.best)}>
+      <button on.click={@game.take_hint(offer.our_match)}>
         <Icon name={icons.lightbulb}/>"Hint"
       </button>
     } else if chest.next() is some(next) {

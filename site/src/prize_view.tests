@@ -59,7 +59,7 @@ test "a gold match is only called the smallest once that's proved" {
   set_time_limit(2m)
   offer = find_offer(unsettled()) else panic("they have a match")
   link = link_to(unsettled())
-  tab = open_with_save(link, save_of([(link, Progress { latest: offer.best.layout() })]))
+  tab = open_with_save(link, save_of([(link, Progress { latest: offer.our_match.layout() })]))
   expect status_of(tab) == "A match of 36 squares wins the gold ribbon! We know of none smaller."
   tab.click("Search for a smaller one")
   wait(1s)

@@ -13,7 +13,7 @@ pub table Ribbon | label: Str {
 pub fn silver_limit(offer: Offer) -> Int { 2 * offer.first_area }
 
 pub fn is_listed(ribbon: Ribbon, offer: Offer) -> Bool {
-  ribbon != :rainbow or not offer.is_proven_smallest or offer.best.area() < offer.first_area
+  ribbon != :rainbow or not offer.is_proven_smallest or offer.our_match.area() < offer.first_area
 }
 
 pub fn ribbon_for(boards: Boards, offer: Offer) -> Ribbon? {
@@ -25,7 +25,7 @@ pub fn ribbon_for(boards: Boards, offer: Offer) -> Ribbon? {
   }
 
   // No match earns a ribbon that's left off the list.
-  claim if result is some(ribbon) and boards.pair() == offer.best.pair() {
+  claim if result is some(ribbon) and boards.pair() == offer.our_match.pair() {
     is_listed(ribbon, offer)
   }
 

@@ -25,8 +25,10 @@ test "the smallest match beats a hasty search of the same pair" {
   pair = pair_from("##../.###/...#", "##../.##./..##")
   hasty = find_offer(pair, full_steps: 0) else panic("they have a match")
   usual = find_offer(pair) else panic("they have a match")
-  expect (hasty.best.area(), hasty.is_proven_smallest, usual.best.area()) == (24, false, 18)
-  expect ribbon_for(usual.best, hasty) == :rainbow and ribbon_for(hasty.best, usual) == :silver
+  expect (hasty.our_match.area(), hasty.is_proven_smallest, usual.our_match.area())
+    == (24, false, 18)
+  expect ribbon_for(usual.our_match, hasty) == :rainbow
+    and ribbon_for(hasty.our_match, usual) == :silver
 }
 
 // A separate program found this match, and no other pair whose usual offer can be beaten.
@@ -39,6 +41,6 @@ test "the rainbow can be won against a search with the usual steps" {
 
   boards = Boards(pair, layout: layout)
   offer = find_offer(pair) else panic("they have a match")
-  expect (boards.area(), offer.best.area(), offer.is_proven_smallest) == (36, 48, false)
+  expect (boards.area(), offer.our_match.area(), offer.is_proven_smallest) == (36, 48, false)
   expect ribbon_for(boards, offer) == :rainbow
 }

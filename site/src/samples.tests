@@ -31,7 +31,7 @@ pub fn left_open(boards: Boards) -> Progress {
 
 // It's been left open with the page's own match, which earns gold.
 pub fn solved(chest: Chest) -> Progress {
-  left_open((find_offer(chest.pair) else panic("it has a match")).best)
+  left_open((find_offer(chest.pair) else panic("it has a match")).our_match)
 }
 
 // The text that's stored under "progress" for these chests' ids, in this order.

@@ -31,8 +31,8 @@ fn opened_by_a_friend(pair: Pair) -> Text {
   chest = unpack(link) else return "unreadable"
   expect chest.pair == pair
   offer = find_offer(chest.pair) else return "-"
-  expect ribbon_for(offer.best, offer) == :gold
-  "{offer.best.area()}{if offer.is_proven_smallest { "" } else { "?" }}"
+  expect ribbon_for(offer.our_match, offer) == :gold
+  "{offer.our_match.area()}{if offer.is_proven_smallest { "" } else { "?" }}"
 }
 
 test "the table has every tile that can be drawn, with the toys first" {

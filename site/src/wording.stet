@@ -15,7 +15,7 @@ pub fn tally(found: Int, listed: Int) -> Text {
 
 // What the page calls its own result.
 pub fn standing(offer: Offer) -> Str {
-  claim result == "best known" or offer.best.pair().needs_at_least(offer.best.area())
+  claim result == "best known" or offer.our_match.pair().needs_at_least(offer.our_match.area())
 
   if offer.is_proven_smallest { "proven smallest" } else { "best known" }
 }
@@ -57,27 +57,31 @@ fn explain(hint: Hint) -> Text {
 // Each of these sentences is a promise, and is only said when it's true.
 fn outlook_for(boards: Boards, offer: Offer, best: Boards?, carried: Carried?) -> Str {
   spec area = boards.area()
-  spec locks = offer.best.pair()
+  spec locks = offer.our_match.pair()
   spec friends_is_smaller = carried is some(theirs)
     and (theirs.boards.pair() == locks or theirs.boards.pair().swapped() == locks)
     and theirs.boards.area() < area
-  spec knows_smaller =
-    offer.best.area() < area or (best is some(mine) and mine.area() < area) or friends_is_smaller
-  claim if result == "None is smaller." { offer.best.pair().needs_at_least(area) }
+  spec knows_smaller = offer.our_match.area() < area
+    or (best is some(mine) and mine.area() < area)
+    or friends_is_smaller
+  claim if result == "None is smaller." { offer.our_match.pair().needs_at_least(area) }
   claim if result == "We know of none smaller." { not knows_smaller }
   claim if result == "There's a smaller one." { knows_smaller }
-  claim if friends_is_smaller and area >= offer.best.area() { result == "There's a smaller one." }
-  claim (result == "You beat our best.") == (area < offer.best.area())
+  claim if friends_is_smaller and area >= offer.our_match.area() {
+    result == "There's a smaller one."
+  }
+
+  claim (result == "You beat our best.") == (area < offer.our_match.area())
 
   // There's no other sentence, so one that's reworded has to be claimed afresh.
   claim result is "None is smaller." | "We know of none smaller." | "There's a smaller one."
     | "You beat our best."
 
-  if boards.area() < offer.best.area() { return "You beat our best." }
-  smallest = min(offer.best.area(), best?.area() else boards.area())
+  if boards.area() < offer.our_match.area() { return "You beat our best." }
+  smallest = min(offer.our_match.area(), best?.area() else boards.area())
   if smallest < boards.area() { return "There's a smaller one." }
   if carried is some(theirs)
-      and theirs.is_for(offer.best.pair())
+      and theirs.is_for(offer.our_match.pair())
       and theirs.boards.area() < boards.area() {
     return "There's a smaller one."
   }

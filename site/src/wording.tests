@@ -7,13 +7,13 @@ fn carry(boards: Boards) -> Carried? { read_match(write_match(boards.pair(), boa
 test "a friend's match counts only for the same locks, and never against beating the page" {
   pair = pair_from("##../.###/...#", "##../.##./..##")
   weak = find_offer(pair, full_steps: 0) else panic("it finds 24 squares")
-  smallest = (find_offer(pair) else panic("it finds 18 squares")).best
+  smallest = (find_offer(pair) else panic("it finds 18 squares")).our_match
   for theirs in [smallest, smallest.swapped()] {
-    expect outlook_for(weak.best, weak, none, carry(theirs)) == "There's a smaller one."
+    expect outlook_for(weak.our_match, weak, none, carry(theirs)) == "There's a smaller one."
     expect outlook_for(smallest, weak, none, carry(theirs)) == "You beat our best."
   }
 
-  for theirs in [weak.best, twelve_squares()] {
-    expect outlook_for(weak.best, weak, none, carry(theirs)) == "We know of none smaller."
+  for theirs in [weak.our_match, twelve_squares()] {
+    expect outlook_for(weak.our_match, weak, none, carry(theirs)) == "We know of none smaller."
   }
 }
