@@ -88,7 +88,7 @@ fn Ledger.relist(edit self, id: Str, change: Listing) {
 }
 
 // Takes in what other tabs have saved, and keeps this tab's unsaved moves, arrivals and removals.
-// `seen` is the save as this tab last saw it, and `saved` is the save as it is now.
+// `seen` has the saved moves as this tab last saw them, and `saved` is the save as it is now.
 pub fn Ledger.catch_up(edit self, seen: Map<Text, Progress>, saved: Map<Text, Progress>) {
   claim @unsaved_moves == old @unsaved_moves and @unsaved_listings == old @unsaved_listings
   claim every id: Text {
@@ -140,7 +140,12 @@ fn Ledger.caught_up(
   }
 
   // The later move's tiles stand.
-  claim if saved.get(id) == seen.get(id) { result.latest == ours.latest }
+  spec earlier = seen.get(id) else unplayed
+  spec now = saved.get(id) else unplayed
+  claim if (now.latest, now.moved_at) == (earlier.latest, earlier.moved_at) {
+    result.latest == ours.latest
+  }
+
   claim if saved.get(id) is some(other) and (other.moved_at, ours.moved_at) is (some(a), some(b)) {
     (if a < b { result.latest == ours.latest })
       and if a > b and other.moved_at != seen.get(id)?.moved_at { result.latest == other.latest }

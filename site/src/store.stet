@@ -41,11 +41,11 @@ fn first_snapshot() -> Snapshot {
   Snapshot { text, entries: read_entries(text, Map()), listings: read_listings() }
 }
 
-// Looks at storage again. If anything has changed, this returns what `chests` was before.
+// Looks at storage again. If anything has changed, this returns the entries as they were before.
 pub fn refresh() -> Map<Text, Progress>? {
   (text, listings) = (Storage.get(:local, key), read_listings())
   if text == @snapshot.text and listings == @snapshot.listings { return none }
-  before = copy @chests
+  before = copy @snapshot.entries.chests
   if text != @snapshot.text {
     @snapshot.entries = read_entries(text, @snapshot.entries.chests)
   }
